@@ -1,0 +1,20 @@
+test "specks are close up to 8,192 units apart, as the crow flies" {
+  origin = Place { x: 0, y: 0 }
+  expect are_close(origin, Place { x: 8192, y: 0 })
+  expect not are_close(origin, Place { x: 8193, y: 0 })
+  expect are_close(origin, Place { x: 5792, y: 5792 })
+  expect not are_close(origin, Place { x: 5793, y: 5793 })
+}
+
+test "neighbors are found across the edges and the corner" {
+  places = [
+    Place { x: 10, y: 10 },
+    Place { x: width - 10, y: 10 },
+    Place { x: width / 2, y: 10 },
+    Place { x: 10, y: height - 10 },
+    Place { x: width - 10, y: height - 10 },
+  ]
+  var found = List<Size>()
+  Bins(places).find_close(places[0], edit found)
+  expect found.sorted() == [0, 1, 3, 4]
+}
