@@ -1,0 +1,53 @@
+import math { tau }
+import ../rules/space { Place, columns, rows }
+
+fn run(take ripples: List<F32>, ticks: Int) -> Universe {
+  var universe = Universe(ripples, Gravity())
+  for _ in 0..ticks { universe.advance() }
+  universe
+}
+
+fn density_at(universe: Universe, x: Int, y: Int) -> F64 {
+  F64(gravity.density_of(universe.matter.places)[gravity.node_at(x, y)])
+}
+
+// A lump that's a tenth denser than the rest, just inside the top left corner.
+fn lump_by_the_corner() -> List<F32> {
+  var ripples = List.filled(columns * rows, F32(0))
+  for y in -30..=30 {
+    for x in -30..=30 {
+      ripples[gravity.node_at(x + 3, y + 2)] = 0.1 * (F32(x * x + y * y) / -150).exp()
+    }
+  }
+
+  ripples
+}
+
+test "perfectly even matter stays where it is" {
+  expect run(List.filled(columns * rows, 0), 3).matter.places == Matter.even().places
+}
+
+// This is the textbook rate, so it checks the strength of gravity against the expansion.
+test "a faint ripple grows in step with the size of young space" {
+  ripples =
+    List.filled_by(columns * rows, node => F32(0.01 * (tau * F64(node % 128) / 128.0).cos()))
+  expect density_at(run(ripples, 0), 128, 9).is_near(1.01, 0.0002)
+
+  // By the twelfth tick, space is 3.925 times as large.
+  later = run(ripples, 12)
+  expect (density_at(later, 128, 9) - density_at(later, 64, 9)).is_near(0.0785, 0.002)
+}
+
+test "a lump draws matter in across the edges, and no momentum comes from nowhere" {
+  set_time_limit(120s)
+  universe = run(lump_by_the_corner(), 70)
+  expect density_at(universe, 3, 2) > 20.0
+
+  // This speck began in the opposite corner.
+  step = universe.matter.places[columns * rows - 1].step_to(Place { x: 0, y: 0 })
+  expect -5 * units_per_cell < step.x < 0 and -5 * units_per_cell < step.y < 0
+
+  motion = universe.momenta.sum(momentum => F64(momentum.length()))
+  expect universe.momenta.sum(momentum => F64(momentum.x)).abs() < motion * 1e-4
+  expect universe.momenta.sum(momentum => F64(momentum.y)).abs() < motion * 1e-4
+}
