@@ -1,7 +1,7 @@
 // Gravity, by the particle-mesh method. The specks are weighed on a mesh, the mesh's potential is
 // found by Fourier transform, and each speck is pulled down its slope.
 import shading { Vec2, vec2 }
-import ../rules/space { Place, columns, rows, units_per_cell }
+import ../rules/space { Place, cell_at, columns, rows, units_per_cell }
 import ./fourier { Filter }
 
 pub type Gravity { poisson: Filter }
@@ -19,8 +19,8 @@ pub fn Gravity.pull_of(self, take density: List<F32>) -> Pull {
   at_nodes = List.filled_by(columns * rows, node => {
     (x, y) = (node % columns, node / columns)
     vec2(
-      potential[node_at(x - 1, y)] - potential[node_at(x + 1, y)],
-      potential[node_at(x, y - 1)] - potential[node_at(x, y + 1)],
+      potential[cell_at(x - 1, y)] - potential[cell_at(x + 1, y)],
+      potential[cell_at(x, y - 1)] - potential[cell_at(x, y + 1)],
     ) * 0.5
   })
 
@@ -52,11 +52,9 @@ inline fn shares_of(place: Place) -> [Share; 4] {
   right = F32(place.x % units_per_cell) / units_per_cell
   down = F32(place.y % units_per_cell) / units_per_cell
   [
-    Share { node: node_at(x, y), weight: (1 - right) * (1 - down) },
-    Share { node: node_at(x + 1, y), weight: right * (1 - down) },
-    Share { node: node_at(x, y + 1), weight: (1 - right) * down },
-    Share { node: node_at(x + 1, y + 1), weight: right * down },
+    Share { node: cell_at(x, y), weight: (1 - right) * (1 - down) },
+    Share { node: cell_at(x + 1, y), weight: right * (1 - down) },
+    Share { node: cell_at(x, y + 1), weight: (1 - right) * down },
+    Share { node: cell_at(x + 1, y + 1), weight: right * down },
   ]
 }
-
-pub inline fn node_at(x: Int, y: Int) -> Int { y.floor_mod(rows) * columns + x.floor_mod(columns) }

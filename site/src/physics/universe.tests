@@ -1,5 +1,5 @@
 import math { tau }
-import ../rules/space { Place, columns, rows }
+import ../rules/space { Place, cell_at, columns, rows }
 
 fn run(take ripples: List<F32>, ticks: Int) -> Universe {
   var universe = Universe(ripples, Gravity())
@@ -8,7 +8,7 @@ fn run(take ripples: List<F32>, ticks: Int) -> Universe {
 }
 
 fn density_at(universe: Universe, x: Int, y: Int) -> F64 {
-  F64(gravity.density_of(universe.matter.places)[gravity.node_at(x, y)])
+  F64(gravity.density_of(universe.matter.places)[cell_at(x, y)])
 }
 
 // A lump that's a tenth denser than the rest, just inside the top left corner.
@@ -16,7 +16,7 @@ fn lump_by_the_corner() -> List<F32> {
   var ripples = List.filled(columns * rows, F32(0))
   for y in -30..=30 {
     for x in -30..=30 {
-      ripples[gravity.node_at(x + 3, y + 2)] = 0.1 * (F32(x * x + y * y) / -150).exp()
+      ripples[cell_at(x + 3, y + 2)] = 0.1 * (F32(x * x + y * y) / -150).exp()
     }
   }
 

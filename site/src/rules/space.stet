@@ -15,6 +15,9 @@ pub type Down = Int where 0 <= it < height
 pub data Place { x: Across, y: Down }
 pub data Step { x: i32, y: i32 }
 
+// A cell's position in a list of all of them, in rows from the top. x and y may be past an edge.
+pub inline fn cell_at(x: Int, y: Int) -> Size { y.floor_mod(rows) * columns + x.floor_mod(columns) }
+
 pub fn Place.moved(self, step: Step) -> Place {
   // The whole step is taken, give or take whole laps of space.
   claim (@x + step.x - result.x) % width == 0

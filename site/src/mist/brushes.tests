@@ -1,0 +1,24 @@
+test "a stroke is deepest along its line, and carries on past an edge" {
+  var imprint = Imprint.blank()
+  stroke(edit imprint, vec2(480, 100), vec2(540, 100), 1)
+  expect imprint.depths[cell_at(500, 100)] > 700 and imprint.depths[cell_at(10, 100)] > 700
+  expect 0 < imprint.depths[cell_at(500, 107)] < 400
+  expect imprint.depths[cell_at(500, 112)] == 0 and imprint.depths[cell_at(45, 100)] == 0
+}
+
+test "a slow stroke is about as deep as a quick one" {
+  var quick = Imprint.blank(), slow = Imprint.blank()
+  stroke(edit quick, vec2(100, 50), vec2(140, 50), -1)
+  var at = vec2(100, 50)
+  for k in 1..=800 { at = stroke(edit slow, at, vec2(100 + F32(k) / 20, 50), -1) }
+  expect quick.depths[cell_at(120, 50)] < -700
+  expect (quick.depths[cell_at(120, 50)] - slow.depths[cell_at(120, 50)]).abs() < 100
+}
+
+test "a thumbprint has ridges and furrows" {
+  var imprint = Imprint.blank()
+  thumbprint(edit imprint, vec2(200, 128), 100)
+  outward = List.filled_by(60, k => imprint.depths[cell_at(205 + k, 128)])
+  expect outward.any(depth => depth > 500) and outward.any(depth => depth < -500)
+  expect imprint.depths[cell_at(305, 128)] == 0
+}
