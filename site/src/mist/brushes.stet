@@ -50,7 +50,7 @@ pub fn thumbprint(edit imprint: Imprint, center: Vec2, radius: F32) {
     turns = oval.length() / ridge_spacing - oval.y.atan2(oval.x) / tau + wobble
     Mark {
       depth: (turns * tau).cos(),
-      firmness: 0.6 * smoothstep(radius, radius * 0.7, oval.length()),
+      firmness: 0.85 * smoothstep(radius, radius * 0.7, oval.length()),
     }
   })
 }

@@ -6,7 +6,7 @@ import ../rules/imprint { Imprint, deepest }
 import ../rules/space { columns, rows }
 
 // How much denser the deepest press would be today, if it only grew in step with space.
-const press_strength = 5.0
+const press_strength = 6.0
 
 // All of history follows from this.
 pub data Mist { seed: Int, imprint: Imprint = Imprint.blank() }
@@ -30,7 +30,7 @@ pub fn Rippler.ripples(self, imprint: Imprint) -> List<F32> {
 // Short waves collapse first and long ones later, so small knots merge into large ones. The
 // shortest are too fine for the mesh, and the longest would drag a visitor's drawing out of shape.
 fn chance_gain(frequency: F64) -> F64 {
-  7.0 / frequency.sqrt() * (-frequency * frequency * 0.7).exp() * above(0.06, frequency)
+  9.5 / frequency.sqrt() * (-frequency * frequency * 0.5).exp() * above(0.06, frequency)
 }
 
 // Without its long waves, a press borrows its matter from close by, and so grows where it was made.

@@ -2,7 +2,7 @@
 // scale is the size of space, where today's is 1, and each tick of the clock adds as much to it.
 
 pub const today = 160
-pub const first_scale = 0.025
+pub const first_scale = 0.02
 pub const scale_per_tick = (1.0 - first_scale) / F64(today)
 pub const matter_share = 0.3
 
@@ -23,5 +23,5 @@ pub fn years_at(time: F64) -> F64 {
 }
 
 expect scale_at(F64(today)).is_near(1.0, 1e-9)
-expect years_at(0.0).is_near(69e6, 1e6)
+expect years_at(0.0).is_near(49e6, 1e6)
 expect years_at(F64(today)).is_near(13.8e9, 0.05e9)

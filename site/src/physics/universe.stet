@@ -10,7 +10,7 @@ pub type Universe {
   pub readonly matter: Matter,
   pub readonly tick: Tick = 0,
   momenta: List<Vec2>,
-  gravity: Gravity,
+  pub readonly gravity: Gravity,
 }
 
 // `ripples` says how much denser than the mean each node should be, where 0.1 is a tenth more. Each

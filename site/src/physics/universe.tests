@@ -33,9 +33,9 @@ test "a faint ripple grows in step with the size of young space" {
     List.filled_by(columns * rows, node => F32(0.01 * (tau * F64(node % 128) / 128.0).cos()))
   expect density_at(run(ripples, 0), 128, 9).is_near(1.01, 0.0002)
 
-  // By the twelfth tick, space is 3.925 times as large.
+  // By the twelfth tick, space is 4.675 times as large.
   later = run(ripples, 12)
-  expect (density_at(later, 128, 9) - density_at(later, 64, 9)).is_near(0.0785, 0.002)
+  expect (density_at(later, 128, 9) - density_at(later, 64, 9)).is_near(0.0935, 0.002)
 }
 
 test "a lump draws matter in across the edges, and no momentum comes from nowhere" {

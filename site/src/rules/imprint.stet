@@ -8,7 +8,7 @@ pub const deepest = 1000
 pub type Depth = i16 where -deepest <= it <= deepest
 pub type Percent = Int where 0 <= it <= 100
 
-pub type Imprint { pub readonly depths: List<Depth> } where depths.size == columns * rows
+pub data Imprint { depths: List<Depth> } where depths.size == columns * rows
 
 pub fn Imprint.blank() -> Imprint { Imprint { depths: List.filled(columns * rows, 0) } }
 

@@ -1,0 +1,25 @@
+import test_tabs { open_tab, wait }
+import ./visits { brightness, color, look, visit }
+
+with test_tabs
+
+test "an even mist grows into dark voids, blue strands and golden knots" {
+  set_time_limit(3m)
+  tab = visit()
+  look(tab)
+  points = List.filled_by(300, k => (200 + 2 * k, 350))
+  expect points.all(((x, y)) => 90 < brightness(tab, x, y) < 520)
+
+  tab.click("Start the clock")
+  wait(42s)
+  look(tab)
+  colors = points.map(((x, y)) => color(tab, x, y))
+  expect colors.count(seen => seen.r + seen.g + seen.b < 90) > 100
+  expect colors.any(seen => seen.b > 120 and seen.b > seen.r + 40)
+  expect colors.any(seen => seen.r > 220 and seen.r > seen.b + 30)
+  expect tab.browser_messages() == []
+}
+
+test "a browser that has no GPU is told so" {
+  expect open_tab("/").is_visible("This page needs WebGPU.")
+}

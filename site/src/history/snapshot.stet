@@ -1,0 +1,20 @@
+// What the page keeps of each tick, so that the clock can run either way without working it out
+// again.
+import shading { Vec2, vec2 }
+import ../rules/space { Place, units_per_cell }
+
+// A packed place is rounded to this many units, which is far less than a pixel.
+const grain = 256
+const grains_per_cell = units_per_cell / grain
+
+// `places` has each speck's place, packed.
+pub data Snapshot { places: List<u32> }
+
+pub fn pack(place: Place) -> u32 { (u32(place.y / grain) << 16) | u32(place.x / grain) }
+
+// The place in cells.
+pub fn unpack(packed: u32) -> Vec2 {
+  vec2(F32(packed & 0xffff), F32(packed >> 16)) / F32(grains_per_cell)
+}
+
+expect unpack(pack(Place { x: space.width - 256, y: 81_920 })) == vec2(511.9921875, 2.5)

@@ -1,0 +1,19 @@
+// Which part of space the window shows. Everything is drawn at its offset from the lens's center,
+// in cells, so space's edges stay put in the window while the matter slides through them.
+import shading { Camera2d, Vec2, round, vec2 }
+import ../rules/space { columns, rows }
+
+pub const space_size: Vec2 = vec2(columns, rows)
+
+// `size` is the window's, in cells.
+pub data Lens { center: Vec2, size: Vec2 }
+
+// The shortest offset that leads to the same place as this one.
+pub fn shortest(offset: Vec2) -> Vec2 { offset - (offset / space_size).map(round) * space_size }
+
+pub fn Lens.offset_of(self, place: Vec2) -> Vec2 { shortest(place - @center) }
+
+pub fn Lens.camera(self) -> Camera2d { Camera2d { top_left: @size * -0.5, size: @size } }
+
+// Where an offset is in the window, from (0, 0) to (1, 1).
+pub fn Lens.uv_of(self, offset: Vec2) -> Vec2 { offset / @size + 0.5 }

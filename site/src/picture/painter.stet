@@ -1,0 +1,78 @@
+// Draws a frame. The painter owns all that's on the GPU, and can make it again from the snapshots.
+import browser
+import gpu
+import graphics { Frame, Sampler }
+import shading { Vec2, black, exp, transparent }
+import ../history/snapshot { Snapshot, unpack }
+import ../rules/matter { speck_count }
+import ./glow { Densities }
+import ./lens { Lens, shortest }
+import ./specks
+
+// What to draw. `time` falls between the ticks of `earlier` and `later`.
+pub data Scene {
+  lens: Lens,
+  run: Int,
+  time: F64,
+  earlier: Frozen<Snapshot>,
+  later: Frozen<Snapshot>,
+}
+
+// `loaded` says which run and ticks the two buffers of places have, so that each is sent only once.
+pub type Painter {
+  loaded: (Int, F64, F64)? = none,
+  earlier: gpu.Buffer<u32>,
+  later: gpu.Buffer<u32>,
+  offsets: gpu.Buffer<Vec2>,
+}
+
+pub fn Painter.new() -> Painter {
+  Painter {
+    earlier: gpu.Buffer.filled_by(speck_count, _ => u32(0)),
+    later: gpu.Buffer.filled_by(speck_count, _ => u32(0)),
+    offsets: gpu.Buffer.filled_by(speck_count, _ => Vec2.zero()),
+  }
+}
+
+pub fn Painter.draw(edit self, canvas: HTMLCanvasElement, scene: Scene) {
+  @place_specks(scene)
+  var frame = Frame.new(canvas)
+  lens = scene.lens
+  pixel_size = lens.size.y / F32(frame.height)
+  with_mipmaps = Sampler { repeats: false, most_mipmaps: 7 }
+  sharp = frame.render_to_texture(
+    frame.width,
+    frame.height,
+    transparent,
+    format: :rg16_float,
+    sampler: with_mipmaps,
+    (edit pass) => {
+      pass.camera = lens.camera()
+      specks.draw_sheet(edit pass, @offsets)
+      specks.draw_dots(edit pass, @offsets, max(pixel_size * 1.3, 0.2))
+    },
+  )
+
+  densities = Densities(edit frame, sharp, lens)
+  youth = exp(F32(scene.time) / -4.5)
+  frame.render_to_screen(black, (edit pass) => {
+    pass.camera = lens.camera()
+    pass.fill(pixel => densities.light_at(pixel.position_2d(), lens, youth))
+  })
+}
+
+// Works out where each speck is between two ticks, as an offset from the lens's center.
+fn Painter.place_specks(edit self, scene: Scene) {
+  wanted = (scene.run, scene.time.floor(), scene.time.ceil())
+  if @loaded != wanted {
+    @earlier = gpu.Buffer.of(scene.earlier.places)
+    @later = gpu.Buffer.of(scene.later.places)
+    @loaded = wanted
+  }
+
+  (lens, progress) = (scene.lens, F32(scene.time - scene.time.floor()))
+  @offsets.each((speck, edit offset) => {
+    from = unpack(@earlier.items()[speck])
+    offset = lens.offset_of(from + shortest(unpack(@later.items()[speck]) - from) * progress)
+  })
+}

@@ -1,0 +1,29 @@
+// Steps that the page's tests share. The GPU in a test takes about a second for each frame, so it
+// only draws when a test asks to look.
+import test_tabs { BrowserTab, TestColor, css, open_blank_tab, wait }
+
+pub fn visit(width: Int = 1000, height: Int = 700) -> BrowserTab {
+  tab = open_blank_tab()
+  tab.add_gpu()
+  tab.resize(width, height)
+  tab.set_frame_rate(4)
+  tab.visit("/")
+  tab.set_gpu_drawing(false)
+  wait(500ms)
+  tab
+}
+
+pub fn look(tab: BrowserTab) {
+  tab.set_gpu_drawing(true)
+  wait(250ms)
+  tab.set_gpu_drawing(false)
+}
+
+pub fn color(tab: BrowserTab, x: Int, y: Int) -> TestColor {
+  tab.color_at(css("canvas"), F64(x), F64(y))
+}
+
+pub fn brightness(tab: BrowserTab, x: Int, y: Int) -> Int {
+  seen = color(tab, x, y)
+  seen.r + seen.g + seen.b
+}
