@@ -1,4 +1,65 @@
-html, body { margin: 0; height: 100%; overflow: hidden; font: 16px/1.5 system-ui, sans-serif; color: white; background: black; }
-canvas { position: fixed; inset: 0; width: 100%; height: 100%; touch-action: none; }
-p { position: fixed; margin: 1rem; }
-button { position: fixed; bottom: 1rem; }
+@import "stet/look";
+@palette { color: #f5b56b; gray: cool }
+
+:root { --radius: 0.7rem; --font-size: 15px; }
+html, body { margin: 0; height: 100%; overflow: hidden; background: #03040c; }
+
+/* The picture fills the window, and everything else floats over it and lets touches through. */
+canvas { position: fixed; inset: 0; z-index: -1; width: 100%; height: 100%; touch-action: none; }
+main {
+  position: fixed;
+  inset: 0;
+  display: flex;
+  flex-direction: column;
+  gap: 0.75rem;
+  padding: 1rem 1.25rem;
+  color: #f1ecfa;
+  background: none;
+  pointer-events: none;
+  user-select: none;
+}
+canvas, .panel, dialog { pointer-events: auto; }
+
+main > header {
+  display: flex;
+  justify-content: space-between;
+  gap: 1rem;
+  margin: -1rem -1.25rem -1.5rem;
+  padding: 1rem 1.25rem 2rem;
+  background: linear-gradient(#03040ce6, #03040ca0 55%, transparent);
+  text-shadow: 0 0 0.5rem #03040c;
+}
+h1 { margin: 0; font: 400 1.7rem/1.3 Georgia, "Times New Roman", serif; color: #ffe3bd; }
+hgroup p { margin: 0; color: #d5d0ea; }
+
+main > footer {
+  display: flex;
+  flex-wrap: wrap;
+  justify-content: center;
+  gap: 0.5rem;
+  margin-top: auto;
+}
+.panel {
+  display: flex;
+  align-items: center;
+  gap: 0.4rem;
+  padding: 0.45rem;
+  border: 1px solid #ffffff22;
+  border-radius: 1rem;
+  background: #0a0b1ce6;
+}
+.apology { margin: auto; padding: 1rem 1.5rem; }
+
+.timeline { flex: 0 1 36rem; min-width: 0; }
+.timeline .primary { flex: none; width: 9.8rem; white-space: nowrap; }
+.timeline input { flex: 1; min-width: 3rem; margin-inline: 0.4rem; }
+.age { display: grid; flex: none; width: 9.5rem; margin: 0; line-height: 1.2; white-space: nowrap; }
+.age b { font-weight: 500; font-variant-numeric: tabular-nums; }
+
+@media (max-width: 40rem) {
+  h1 { font-size: 1.25rem; }
+  main > header { flex-direction: column; gap: 0.4rem; }
+  .timeline { flex-wrap: wrap; }
+  .timeline input { order: 1; flex-basis: 90%; }
+  .age { flex: 1; width: 0; font-size: 0.8rem; }
+}

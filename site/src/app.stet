@@ -2,12 +2,14 @@
 import browser
 import gpu
 import graphics
-import shading { vec2 }
 import site
-import ./picture/lens { Lens, space_size }
+import widgets/tooltips
 import ./picture/painter { Painter, Scene }
+import ./state/camera
 import ./state/clock
 import ./state/cosmos
+import ./views/heading { Heading }
+import ./views/timeline { Timeline }
 
 const config = site.Config { wasm: ["site/src/history/history"] }
 
@@ -40,29 +42,31 @@ task animate {
     clock.pass(min((now - last_frame) / 1000.0, longest_frame))
     last_frame = now
     graphics.resize_to_display(canvas)
-    lens = Lens {
-      center: space_size / 2,
-      size: vec2(1, F32(canvas.height) / F32(canvas.width)) * space_size.x,
-    }
-
-    if scene_through(lens) is some(scene) { painter.draw(canvas, scene) }
+    camera.resize(F32(canvas.width) / F32(max(canvas.height, 1)))
+    if current_scene() is some(scene) { painter.draw(canvas, scene) }
   }
 }
 
-fn scene_through(lens: Lens) -> Scene? {
+// There is nothing to draw until the worker has made the first snapshot.
+fn current_scene() -> Scene? {
   earlier = try cosmos.snapshots.get(clock.time.floor().to_int_clamped())
   later = try cosmos.snapshots.get(clock.time.ceil().to_int_clamped())
-  Scene { lens, run: cosmos.run, time: clock.time, earlier, later }
+  Scene { lens: camera.lens, run: cosmos.run, time: clock.time, earlier, later }
 }
 
 view Page() {
-  <main>
+  <main class="dark">
     <canvas
       role="img"
       aria-label="A universe of glowing matter"
       on.mount={@screen = element}
     ></canvas>
-    <button on.click={clock.toggle()}>"Start the clock"</button>
-    if @has_gpu == false { <p>"This page needs WebGPU."</p> }
+    <Heading/>
+    if @has_gpu == false {
+      <p class="apology panel">"This page needs WebGPU."</p>
+    } else {
+      <footer><Timeline/></footer>
+    }
+    <tooltips.Tooltips/>
   </main>
 }

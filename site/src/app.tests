@@ -1,4 +1,4 @@
-import test_tabs { open_tab, wait }
+import test_tabs { css, open_tab, wait }
 import ./visits { brightness, color, look, visit }
 
 with test_tabs
@@ -22,4 +22,36 @@ test "an even mist grows into dark voids, blue strands and golden knots" {
 
 test "a browser that has no GPU is told so" {
   expect open_tab("/").is_visible("This page needs WebGPU.")
+}
+
+test "the clock plays, pauses, jumps and rewinds" {
+  set_time_limit(3m)
+  tab = visit()
+  expect tab.texts(css(".age > *")) == ["49 million years", "space stretched 1×"]
+
+  tab.click("Start the clock")
+  wait(2s)
+  tab.click("Pause")
+  wait(2s)
+  expect tab.value("Time") == "8"
+
+  tab.type("Time", "40")
+  wait(2s)
+  expect tab.texts(css(".age > *")) == ["2.4 billion years", "space stretched 13×"]
+  expect tab.is_visible("Matter drains out of the voids and piles up along filaments.")
+
+  tab.click("Back to the mist")
+  wait(1s)
+  expect tab.value("Time") == "0"
+}
+
+test "the picture comes back after the GPU is lost" {
+  set_time_limit(3m)
+  tab = visit()
+  look(tab)
+  before = color(tab, 400, 300)
+  tab.lose_gpu()
+  wait(10s)
+  look(tab)
+  expect color(tab, 400, 300) == before and brightness(tab, 400, 300) > 90
 }

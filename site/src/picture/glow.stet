@@ -5,8 +5,8 @@ import shading { Rgb, Rgba, Vec2, clamp, exp, log2, mix, rgb, sign, smoothstep, 
 import ./lens { Lens, shortest, space_size }
 
 const night = rgb(0.001, 0.0015, 0.005)
-const smoke = rgb(0.05, 0.022, 0.12)
-const ember = rgb(0.17, 0.055, 0.03)
+const smoke = rgb(0.035, 0.026, 0.16)
+const ember = rgb(0.26, 0.085, 0.06)
 const cold = rgb(0.008, 0.03, 0.125)
 const violet = rgb(0.06, 0.032, 0.11)
 const rose = rgb(0.11, 0.036, 0.04)
@@ -67,9 +67,10 @@ pub fn Densities.light_at(self, offset: Vec2, lens: Lens, youth: F32) -> Rgb {
   // The sheet tears inside a cluster, so there the dots take over.
   crowding = smoothstep(2.5, 14, soft.g)
   gas = mix(mix(sharp.r, soft.r, 0.3), soft.g, crowding * 0.8)
-  contrast = clamp(soft.r, 0.01, 2).pow(youth * 4.5)
+  contrast = clamp(soft.r, 0.01, 2).pow(youth * 2.5)
   density = max(mix(gas, sharp.g, 0.2), 0) * contrast
-  halo = rose.mix(gold, 0.3) * (max(wide.g - 1.3, 0) * 0.25)
+  halo = violet.mix(gold, smoothstep(1, 6, wide.g))
+    * (wide.g * wide.g / (wide.g + 9) * 0.42 * (1 - youth))
   light = color_of(mix(soft.r, soft.g, crowding) * contrast, youth) * density + halo
   exposed(night + light * edge_shade(offset))
 }
@@ -87,7 +88,7 @@ fn color_of(density: F32, youth: F32) -> Rgb {
     .mix(violet, smoothstep(0.4, 2.2, warmth))
     .mix(rose, smoothstep(2, 3.4, warmth))
     .mix(gold, smoothstep(3.2, 4.8, warmth))
-    .mix(smoke.mix(ember, smoothstep(-0.8, 1.3, warmth)), smoothstep(0, 0.7, youth))
+    .mix(smoke.mix(ember, smoothstep(-0.5, 1.3, warmth)), smoothstep(0, 0.7, youth))
 }
 
 // Bright light fades gently to white, as it does on film.

@@ -1,17 +1,41 @@
-// The cosmic clock, whose time is in ticks.
+// The cosmic clock. Its time is in ticks, and moves toward a goal, which may be in the past.
 import ../physics/expansion { today }
 import ./cosmos
 
-const ticks_per_second = 4.0
+pub table Pace | ticks_per_second: F64 {
+  playing      | 4.0
+  rewinding    | 70.0
+  jumping      | 2000.0
+}
 
 pub var time = 0.0
-pub var is_running = false
+pub var goal = 0
+pub var pace = Pace.playing
 
-pub fn toggle() { @is_running = not @is_running }
+pub live tick = @time.round().to_int_clamped(0, today)
+pub live is_moving = @time != F64(@goal)
+pub live is_playing = @is_moving and @pace == :playing
+pub live is_at_start = @time == 0.0 and not @is_moving
+pub live is_today = @time == F64(today)
+
+pub fn head_for(new_goal: Int, new_pace: Pace) {
+  (@goal, @pace) = (new_goal.clamp(0, today), new_pace)
+}
+
+// The clock only rests on whole ticks, which is when the clusters are found.
+pub fn pause() { head_for(@tick, :jumping) }
+
+pub fn play_or_pause() {
+  if @is_playing { return pause() }
+  if @is_today { @time = 0.0 }
+  head_for(today, :playing)
+}
+
+pub fn rewind() { head_for(0, :rewinding) }
 
 // The clock waits if it catches up with the history that's been worked out.
 pub fn pass(seconds: F64) {
-  if not @is_running { return }
-  @time = min(@time + seconds * ticks_per_second, F64(max(cosmos.snapshots.size - 1, 0)))
-  if @time == F64(today) { @is_running = false }
+  reach = seconds * @pace.ticks_per_second
+  latest = F64(max(cosmos.snapshots.size - 1, 0))
+  @time = min(F64(@goal).clamp(@time - reach, @time + reach), latest)
 }

@@ -9,13 +9,16 @@ import ../physics/expansion { today }
 import ./clock
 
 // How many ticks the worker tries to keep ahead of the clock.
-const lead = 6.0
+const lead = 6
 
 var mist = opening_mist()
 
 // There's a snapshot for each tick so far. `run` counts the times that history has begun again.
 pub var snapshots: List<Frozen<Snapshot>> = []
 pub var run = 0
+
+live last_tick_wanted =
+  min((if clock.pace == :playing { clock.tick } else { clock.goal }) + lead, today)
 
 fn opening_mist() -> Mist {
   var opening = Mist { seed: 1 }
@@ -30,7 +33,7 @@ task work_out_history {
   @snapshots = [Frozen.of(start)]
   @run += 1
   loop {
-    if @snapshots.size <= today and F64(@snapshots.size) < clock.time + lead {
+    if @snapshots.size <= @last_tick_wanted {
       next = await history.run((edit it) => it.advance())
       @snapshots.push(Frozen.of(next))
     } else {

@@ -1,0 +1,20 @@
+// The title, and a line that says what's happening or what to do next.
+import ../state/clock
+
+pub view Heading() {
+  <header>
+    <hgroup>
+      <h1>"Thumbprint on the Universe"</h1>
+      <p role="status">{caption_at(clock.tick)}</p>
+    </hgroup>
+  </header>
+}
+
+table caption_at(tick: Int) -> Str {
+  0         => "The young universe is an almost even mist. Smudge it, then start the clock."
+  1..=24    => "Space expands, and the slightly denser places pull on everything around them."
+  25..=59   => "Matter drains out of the voids and piles up along filaments."
+  60..=109  => "Knots grow where the strands meet. Touch one to see where it came from."
+  110..=159 => "The knots slide along the filaments, and merge into great clusters."
+  else      => "This is today's cosmic web. Touch a knot to see where it came from."
+}

@@ -1,0 +1,52 @@
+// The clock's controls.
+import icons { Icon }
+import ../physics/expansion { first_scale, scale_at, today, years_at }
+import ../state/clock
+
+pub view Timeline() {
+  // The thumb stays where it was dropped while history catches up with it.
+  live thumb = if clock.pace == :jumping { clock.goal } else { clock.tick }
+
+  <div class="timeline panel">
+    <button
+      class="ghost icon"
+      aria-label="Back to the mist"
+      data-tip="Back to the mist"
+      disabled={clock.is_at_start}
+      on.click={clock.rewind()}
+    >
+      <Icon name={icons.rewind}/>
+    </button>
+    <button class="primary" on.click={clock.play_or_pause()}>
+      if clock.is_playing {
+        <Icon name={icons.pause}/>
+        "Pause"
+      } else {
+        <Icon name={icons.play}/>
+        if clock.is_today { "Watch again" } else { "Start the clock" }
+      }
+    </button>
+    <input
+      type="range"
+      aria-label="Time"
+      aria-valuetext={age_at(@thumb)}
+      min="0"
+      max={today}
+      value={@thumb}
+      on.input={clock.head_for(value, :jumping)}
+    />
+    <p class="age">
+      <b>{age_at(clock.tick)}</b>
+      <small>"space stretched {(scale_at(F64(clock.tick)) / first_scale).to_fixed(0)}×"</small>
+    </p>
+  </div>
+}
+
+pub fn age_at(tick: Int) -> Text {
+  years = years_at(F64(tick))
+  if years < 1e9 {
+    "{(years / 1e6).to_fixed(0)} million years"
+  } else {
+    "{(years / 1e9).to_fixed(1)} billion years"
+  }
+}
