@@ -18,6 +18,7 @@ main {
   pointer-events: none;
   user-select: none;
 }
+canvas.smudging { cursor: crosshair; }
 canvas, .panel, dialog { pointer-events: auto; }
 
 main > header {
@@ -34,8 +35,8 @@ hgroup p { margin: 0; color: #d5d0ea; }
 
 main > footer {
   display: flex;
-  flex-wrap: wrap;
-  justify-content: center;
+  flex-wrap: wrap-reverse;
+  justify-content: space-between;
   gap: 0.5rem;
   margin-top: auto;
 }
@@ -55,6 +56,9 @@ main > footer {
 .timeline input { flex: 1; min-width: 3rem; margin-inline: 0.4rem; }
 .age { display: grid; flex: none; width: 9.5rem; margin: 0; line-height: 1.2; white-space: nowrap; }
 .age b { font-weight: 500; font-variant-numeric: tabular-nums; }
+
+.toolbox { flex-wrap: wrap; justify-content: center; gap: 0.15rem; }
+.toolbox [aria-pressed="true"] { color: #ffd59e; background: #f5b56b26; }
 
 @media (max-width: 40rem) {
   h1 { font-size: 1.25rem; }

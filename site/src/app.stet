@@ -9,14 +9,15 @@ import ./state/camera
 import ./state/clock
 import ./state/cosmos
 import ./views/heading { Heading }
+import ./views/sky { Sky }
 import ./views/timeline { Timeline }
+import ./views/toolbox { Toolbox }
 
 const config = site.Config { wasm: ["site/src/history/history"] }
 
 // A hidden tab gets no frames, so a long gap between two counts as only this many seconds.
 const longest_frame = 0.25
 
-var screen: HTMLCanvasElement? = none
 var has_gpu: Bool? = none
 
 // A browser may take its GPU away, as after a long sleep, and then have none for a while.
@@ -33,7 +34,7 @@ task find_gpu {
 }
 
 task animate {
-  run while @has_gpu == true and @screen is some(canvas)
+  run while @has_gpu == true and sky.canvas is some(canvas)
 
   var painter = Painter()
   var last_frame = await Window.next_frame()
@@ -51,21 +52,20 @@ task animate {
 fn current_scene() -> Scene? {
   earlier = try cosmos.snapshots.get(clock.time.floor().to_int_clamped())
   later = try cosmos.snapshots.get(clock.time.ceil().to_int_clamped())
-  Scene { lens: camera.lens, run: cosmos.run, time: clock.time, earlier, later }
+  Scene { lens: camera.lens, revision: try cosmos.revision, time: clock.time, earlier, later }
 }
 
 view Page() {
   <main class="dark">
-    <canvas
-      role="img"
-      aria-label="A universe of glowing matter"
-      on.mount={@screen = element}
-    ></canvas>
+    <Sky/>
     <Heading/>
     if @has_gpu == false {
       <p class="apology panel">"This page needs WebGPU."</p>
     } else {
-      <footer><Timeline/></footer>
+      <footer>
+        <Timeline/>
+        if clock.is_at_start { <Toolbox/> }
+      </footer>
     }
     <tooltips.Tooltips/>
   </main>

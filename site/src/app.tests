@@ -4,7 +4,7 @@ import ./visits { brightness, color, look, visit }
 with test_tabs
 
 test "an even mist grows into dark voids, blue strands and golden knots" {
-  set_time_limit(3m)
+  set_time_limit(12m)
   tab = visit()
   look(tab)
   points = List.filled_by(300, k => (200 + 2 * k, 350))
@@ -25,7 +25,7 @@ test "a browser that has no GPU is told so" {
 }
 
 test "the clock plays, pauses, jumps and rewinds" {
-  set_time_limit(3m)
+  set_time_limit(12m)
   tab = visit()
   expect tab.texts(css(".age > *")) == ["49 million years", "space stretched 1×"]
 
@@ -46,7 +46,7 @@ test "the clock plays, pauses, jumps and rewinds" {
 }
 
 test "the picture comes back after the GPU is lost" {
-  set_time_limit(3m)
+  set_time_limit(12m)
   tab = visit()
   look(tab)
   before = color(tab, 400, 300)

@@ -2,9 +2,10 @@
 // only draws when a test asks to look.
 import test_tabs { BrowserTab, TestColor, css, open_blank_tab, wait }
 
-pub fn visit(width: Int = 1000, height: Int = 700) -> BrowserTab {
+pub fn visit(width: Int = 1000, height: Int = 700, has_touch: Bool = false) -> BrowserTab {
   tab = open_blank_tab()
   tab.add_gpu()
+  if has_touch { tab.add_touch_screen() }
   tab.resize(width, height)
   tab.set_frame_rate(4)
   tab.visit("/")
@@ -13,7 +14,9 @@ pub fn visit(width: Int = 1000, height: Int = 700) -> BrowserTab {
   tab
 }
 
+// Gives the worker a frame to catch up, and draws the next.
 pub fn look(tab: BrowserTab) {
+  wait(250ms)
   tab.set_gpu_drawing(true)
   wait(250ms)
   tab.set_gpu_drawing(false)
@@ -26,4 +29,11 @@ pub fn color(tab: BrowserTab, x: Int, y: Int) -> TestColor {
 pub fn brightness(tab: BrowserTab, x: Int, y: Int) -> Int {
   seen = color(tab, x, y)
   seen.r + seen.g + seen.b
+}
+
+pub fn drag(tab: BrowserTab, from: (Int, Int), to: (Int, Int)) {
+  tab.point_at(css("canvas"), F64(from.0), F64(from.1))
+  tab.pointer_down()
+  tab.point_at(css("canvas"), F64(to.0), F64(to.1))
+  tab.pointer_up()
 }

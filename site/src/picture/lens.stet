@@ -17,3 +17,6 @@ pub fn Lens.camera(self) -> Camera2d { Camera2d { top_left: @size * -0.5, size: 
 
 // Where an offset is in the window, from (0, 0) to (1, 1).
 pub fn Lens.uv_of(self, offset: Vec2) -> Vec2 { offset / @size + 0.5 }
+
+// The place that's drawn at a point of the window. It may be past an edge of space.
+pub fn Lens.place_at(self, uv: Vec2) -> Vec2 { @center + (uv - 0.5) * @size }

@@ -12,13 +12,14 @@ import ./specks
 // What to draw. `time` falls between the ticks of `earlier` and `later`.
 pub data Scene {
   lens: Lens,
-  run: Int,
+  revision: Int,
   time: F64,
   earlier: Frozen<Snapshot>,
   later: Frozen<Snapshot>,
 }
 
-// `loaded` says which run and ticks the two buffers of places have, so that each is sent only once.
+// `loaded` says which revision and ticks the two buffers of places have, so that each is sent only
+// once.
 pub type Painter {
   loaded: (Int, F64, F64)? = none,
   earlier: gpu.Buffer<u32>,
@@ -63,7 +64,7 @@ pub fn Painter.draw(edit self, canvas: HTMLCanvasElement, scene: Scene) {
 
 // Works out where each speck is between two ticks, as an offset from the lens's center.
 fn Painter.place_specks(edit self, scene: Scene) {
-  wanted = (scene.run, scene.time.floor(), scene.time.ceil())
+  wanted = (scene.revision, scene.time.floor(), scene.time.ceil())
   if @loaded != wanted {
     @earlier = gpu.Buffer.of(scene.earlier.places)
     @later = gpu.Buffer.of(scene.later.places)

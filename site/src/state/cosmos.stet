@@ -1,43 +1,39 @@
-// The universe on show: its mist, and as much of its history as has been worked out.
-import shading { vec2 }
+// As much of the mist's history as has been worked out.
 import worker
 import ../history/history { History }
 import ../history/snapshot { Snapshot }
-import ../mist/brushes
-import ../mist/mist { Mist }
 import ../physics/expansion { today }
 import ./clock
+import ./easel
 
 // How many ticks the worker tries to keep ahead of the clock.
 const lead = 6
 
-var mist = opening_mist()
-
-// There's a snapshot for each tick so far. `run` counts the times that history has begun again.
+// There's a snapshot for each tick so far, and they're all of this revision of the mist.
 pub var snapshots: List<Frozen<Snapshot>> = []
-pub var run = 0
+pub var revision: Int? = none
 
 live last_tick_wanted =
   min((if clock.pace == :playing { clock.tick } else { clock.goal }) + lead, today)
 
-fn opening_mist() -> Mist {
-  var opening = Mist { seed: 1 }
-  brushes.thumbprint(edit opening.imprint, vec2(256, 128), 125)
-  opening
-}
-
 task work_out_history {
-  first = @mist
-  var history = await worker.keep(() => History(first)) else panic("the worker didn't load")
-  start = await history.run((edit it) => it.begin(first))
-  @snapshots = [Frozen.of(start)]
-  @run += 1
+  first_mist = easel.mist
+  var history = await worker.keep(() => History(first_mist)) else panic("the worker didn't load")
   loop {
-    if @snapshots.size <= @last_tick_wanted {
+    if @revision != easel.revision {
+      await begin(edit history)
+    } else if @snapshots.size <= @last_tick_wanted {
       next = await history.run((edit it) => it.advance())
       @snapshots.push(Frozen.of(next))
     } else {
       _ = await Window.next_frame()
     }
   }
+}
+
+// The mist may change again while the worker is busy, so its revision is noted first.
+fn begin(edit history: worker.Kept<History>) {
+  (mist, new_revision) = (easel.mist, easel.revision)
+  first = await history.run((edit it) => it.begin(mist))
+  (@snapshots, @revision) = ([Frozen.of(first)], new_revision)
 }

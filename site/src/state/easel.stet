@@ -1,0 +1,65 @@
+// The mist, and the tools that change it.
+import shading { Vec2 }
+import extra/undo
+import ../mist/brushes
+import ../mist/mist { Mist }
+import ../picture/lens { space_size }
+
+const thumb_radius: F32 = 70
+
+pub type Tool = gather | spread | thumb
+
+pub var tool = Tool.gather
+pub var mist = opening_mist()
+
+// This goes up whenever the mist changes, so that its history is worked out again.
+pub var revision = 0
+
+var earlier_mists = undo.History<Mist>.new(max_steps: 50)
+
+// Several people may smudge at once. This has where each one's pointer last dabbed.
+var strokes = Map<Int, Vec2>()
+
+pub live can_undo = @earlier_mists.can_undo()
+live depth: F32 = if @tool == :spread { -1 } else { 1 }
+
+fn opening_mist() -> Mist {
+  var opening = Mist { seed: 1 }
+  brushes.thumbprint(edit opening.imprint, space_size / 2, 125)
+  opening
+}
+
+pub fn choose(new_tool: Tool) { @tool = new_tool }
+
+pub fn press(pointer: Int, at: Vec2) {
+  begin_change()
+  if @tool == :thumb {
+    return brushes.thumbprint(edit @mist.imprint, at, thumb_radius)
+  }
+
+  brushes.dab(edit @mist.imprint, at, @depth)
+  @strokes[pointer] = at
+}
+
+pub fn drag(pointer: Int, to: Vec2) {
+  from = @strokes.get(pointer) else return
+  @strokes[pointer] = brushes.stroke(edit @mist.imprint, from, to, @depth)
+  @revision += 1
+}
+
+pub fn lift(pointer: Int) { _ = @strokes.swap_remove(pointer) }
+
+// Wipes away every mark, and gives chance another throw.
+pub fn start_afresh() {
+  begin_change()
+  @mist = Mist { seed: Random.below(1_000_000) }
+}
+
+pub fn undo_change() {
+  if @earlier_mists.undo(edit @mist) { @revision += 1 }
+}
+
+fn begin_change() {
+  @earlier_mists.record(@mist)
+  @revision += 1
+}

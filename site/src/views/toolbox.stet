@@ -1,0 +1,41 @@
+// The tools for the young mist.
+import icons { Icon }
+import ../state/easel { Tool }
+
+pub view Toolbox() {
+  <div class="toolbox panel" role="group" aria-label="Tools">
+    <ToolButton tool={:gather} label="Gather" tip="Draw matter together, to grow a filament">
+      <Icon name={icons.shrink}/>
+    </ToolButton>
+    <ToolButton tool={:spread} label="Spread" tip="Push matter apart, to grow a void">
+      <Icon name={icons.expand}/>
+    </ToolButton>
+    <ToolButton tool={:thumb} label="Thumb" tip="Press a whorl of ripples">
+      <Icon name={icons.fingerprint_pattern}/>
+    </ToolButton>
+    <button
+      class="ghost icon"
+      aria-label="Undo"
+      data-tip="Undo"
+      disabled={not easel.can_undo}
+      on.click={easel.undo_change()}
+    >
+      <Icon name={icons.undo_2}/>
+    </button>
+    <button class="ghost" on.click={easel.start_afresh()}>
+      <Icon name={icons.dices}/>"Fresh mist"
+    </button>
+  </div>
+}
+
+view ToolButton(tool: Tool, label: Str, tip: Str, children: view()) {
+  <button
+    class="ghost"
+    aria-pressed={easel.tool == tool}
+    data-tip={tip}
+    on.click={easel.choose(tool)}
+  >
+    children()
+    {label}
+  </button>
+}
