@@ -2,13 +2,14 @@
 // again.
 import shading { Vec2, vec2 }
 import ../rules/space { Place, units_per_cell }
+import ./knots { Knot }
 
 // A packed place is rounded to this many units, which is far less than a pixel.
 const grain = 256
 const grains_per_cell = units_per_cell / grain
 
-// `places` has each speck's place, packed.
-pub data Snapshot { places: List<u32> }
+// `places` has each speck's place, packed. `knots` is in the order of the clusters' numbers.
+pub data Snapshot { places: List<u32>, knots: List<Knot>, mergers_so_far: Int }
 
 pub fn pack(place: Place) -> u32 { (u32(place.y / grain) << 16) | u32(place.x / grain) }
 

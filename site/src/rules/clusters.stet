@@ -73,6 +73,16 @@ fn number_large_groups(sizes: [Int]) -> (List<i16>, Size) {
   (numbers, count)
 }
 
+// Lists the specks of each cluster.
+pub fn Clusters.members(self) -> List<List<Size>> {
+  var members = List.filled(@count, List<Size>())
+  for speck, cluster in @cluster_of {
+    if cluster != loose { members[cluster].push(speck) }
+  }
+
+  members
+}
+
 // Says how to light each speck, so as to trace a cluster. The answer is by speck and not by place,
 // so it holds at any other time too. The caller chooses the tints, but not who is lit.
 pub fn Clusters.highlight(self, cluster: Size, tints: [Tint]) -> List<u8> {

@@ -1,0 +1,53 @@
+// Clusters among 600 specks, each given as the range of specks that it has.
+fn clusters_of(ranges: [(Int, Int)]) -> Clusters {
+  var founder_of = List.filled_by(600, speck => i32(speck))
+  for (from, to) in ranges { founder_of[from..to].fill(i32(from)) }
+  Clusters(founder_of)
+}
+
+fn apart() -> Lineage {
+  var lineage = Lineage(600)
+  lineage.follow(clusters_of([(100, 170), (200, 400)]))
+  lineage
+}
+
+test "a knot keeps its id as it grows, though a newcomer takes its number" {
+  var lineage = apart()
+  lineage.follow(clusters_of([(0, 70), (90, 180), (210, 450)]))
+  expect lineage.ids == [2, 0, 1] and lineage.merged_into.is_empty()
+}
+
+test "when two knots meet, the smaller merges into the larger" {
+  var lineage = apart()
+  lineage.follow(clusters_of([(100, 400)]))
+  expect lineage.ids == [1]
+  expect lineage.merged_into.size == 1 and lineage.merged_into.get(0) == 1
+}
+
+test "of two equal knots, just one survives a merger" {
+  var lineage = Lineage(600)
+  lineage.follow(clusters_of([(0, 100), (100, 200)]))
+  lineage.follow(clusters_of([(0, 200)]))
+  expect lineage.ids == [0] and lineage.merged_into.keys() == [1]
+}
+
+test "knots that part again haven't merged" {
+  var lineage = apart()
+  lineage.follow(clusters_of([(100, 400)]))
+  lineage.follow(clusters_of([(100, 175), (200, 400)]))
+  expect lineage.ids == [0, 1] and lineage.merged_into.is_empty()
+}
+
+test "a knot that dissolves hasn't merged, and is itself again if it re-forms" {
+  var lineage = apart()
+  lineage.follow(clusters_of([]))
+  expect lineage.ids == [] and lineage.merged_into.is_empty()
+  lineage.follow(clusters_of([(200, 400)]))
+  expect lineage.ids == [1]
+}
+
+test "a piece that breaks off is a new knot" {
+  var lineage = apart()
+  lineage.follow(clusters_of([(100, 170), (200, 270), (270, 400)]))
+  expect lineage.ids == [0, 2, 1]
+}
