@@ -30,7 +30,7 @@ pub fn Rippler.ripples(self, imprint: Imprint) -> List<F32> {
 // Short waves collapse first and long ones later, so small knots merge into large ones. The
 // shortest are too fine for the mesh, and the longest would drag a visitor's drawing out of shape.
 fn chance_gain(frequency: F64) -> F64 {
-  9.5 / frequency.sqrt() * (-frequency * frequency * 0.5).exp() * above(0.06, frequency)
+  10.5 / frequency.sqrt() * (-frequency * frequency * 0.5).exp() * above(0.06, frequency)
 }
 
 // Without its long waves, a press borrows its matter from close by, and so grows where it was made.

@@ -1,6 +1,6 @@
 // A cluster is a group that's large enough to count. Clusters are numbered from 0.
 
-pub const fewest_members = 64
+pub const fewest_members = 48
 
 // What a speck that's in no cluster has in place of a number.
 pub const loose = -1

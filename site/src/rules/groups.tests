@@ -1,10 +1,10 @@
 import ./space { Step }
 
-// Places around the corner where all four edges meet, on a grid of 2,048 units.
+// Places around the corner where all four edges meet, on a grid of 3,072 units.
 fn around_the_corner(offsets: [(u8, u8)]) -> List<Place> {
   offsets.map(((x, y)) => Place { x: 0, y: 0 }.moved(Step {
-    x: (i32(x) % 24 - 12) * 2048,
-    y: (i32(y) % 24 - 12) * 2048,
+    x: (i32(x) % 24 - 12) * 3072,
+    y: (i32(y) % 24 - 12) * 3072,
   }))
 }
 
@@ -15,7 +15,7 @@ fn plain_founders(places: [Place]) -> List<i32> {
     for a, from in places {
       for b, to in places {
         step = from.step_to(to)
-        if Int(step.x).pow(2) + Int(step.y).pow(2) <= 8192 * 8192 {
+        if Int(step.x).pow(2) + Int(step.y).pow(2) <= 12_288 * 12_288 {
           lowest[a] = min(lowest[a], lowest[b])
         }
       }

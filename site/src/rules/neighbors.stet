@@ -1,12 +1,13 @@
 // Finds a speck's close neighbors without comparing it with every other speck. Space is cut into
-// bins as wide as the linking length, so only nine bins have to be searched.
+// bins that are wider than the linking length, so only nine bins have to be searched.
 import ./space { Place, height, units_per_cell, width }
 
-// Specks are close if they're within a quarter of the distance that they began apart.
-pub const linking_length = units_per_cell / 4
+// Specks are close if they're within three eighths of the distance that they began apart.
+pub const linking_length = units_per_cell * 3 / 8
 
-const bins_across = width / linking_length
-const bins_down = height / linking_length
+const bin_size = units_per_cell / 2
+const bins_across = width / bin_size
+const bins_down = height / bin_size
 const nobody = -1
 
 pub fn are_close(a: Place, b: Place) -> Bool {
@@ -19,9 +20,7 @@ pub fn are_close(a: Place, b: Place) -> Bool {
 // The distance between two points on a loop, going the shorter way round.
 fn gap(a: Size, b: Size, lap: Size) -> Int { min((a - b).abs(), lap - (a - b).abs()) }
 
-fn bin_of(place: Place) -> Int {
-  place.y / linking_length * bins_across + place.x / linking_length
-}
+fn bin_of(place: Place) -> Int { place.y / bin_size * bins_across + place.x / bin_size }
 
 // Each bin is a chain of specks. It starts at the `last` one that was put in, and goes on to the
 // one `before` each.
@@ -71,14 +70,14 @@ pub fn Bins.find_close(self, place: Place, edit found: List<Size>) {
   }
 
   found.clear()
-  row = place.y / linking_length
+  row = place.y / bin_size
   @search_row((row + bins_down - 1) % bins_down, place, edit found)
   @search_row(row, place, edit found)
   @search_row((row + 1) % bins_down, place, edit found)
 }
 
 fn Bins.search_row(self, row: Int, place: Place, edit found: List<Size>) {
-  column = place.x / linking_length
+  column = place.x / bin_size
   @search_bin(row * bins_across + (column + bins_across - 1) % bins_across, place, edit found)
   @search_bin(row * bins_across + column, place, edit found)
   @search_bin(row * bins_across + (column + 1) % bins_across, place, edit found)

@@ -1,9 +1,9 @@
-test "specks are close up to 8,192 units apart, as the crow flies" {
+test "specks are close up to 12,288 units apart, as the crow flies" {
   origin = Place { x: 0, y: 0 }
-  expect are_close(origin, Place { x: 8192, y: 0 })
-  expect not are_close(origin, Place { x: 8193, y: 0 })
-  expect are_close(origin, Place { x: 5792, y: 5792 })
-  expect not are_close(origin, Place { x: 5793, y: 5793 })
+  expect are_close(origin, Place { x: 12_288, y: 0 })
+  expect not are_close(origin, Place { x: 12_289, y: 0 })
+  expect are_close(origin, Place { x: 8688, y: 8688 })
+  expect not are_close(origin, Place { x: 8689, y: 8689 })
 }
 
 test "neighbors are found across the edges and the corner" {
