@@ -33,6 +33,11 @@ main > header {
 h1 { margin: 0; font: 400 1.7rem/1.3 Georgia, "Times New Roman", serif; color: #ffe3bd; }
 hgroup p { margin: 0; color: #d5d0ea; }
 
+.census { display: flex; gap: 1.5rem; margin: 0; }
+.census div { display: flex; flex-direction: column-reverse; justify-content: flex-end; min-width: 2.6rem; }
+.census dt { font-size: 0.8rem; color: #b9b3d4; }
+.census dd { margin: 0; font-size: 1.3rem; line-height: 1.3; font-variant-numeric: tabular-nums; }
+
 main > footer {
   display: flex;
   flex-wrap: wrap-reverse;

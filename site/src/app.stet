@@ -4,10 +4,10 @@ import gpu
 import graphics
 import site
 import widgets/tooltips
-import ./picture/painter { Painter, Scene }
+import ./picture/painter { Painter }
 import ./state/camera
 import ./state/clock
-import ./state/cosmos
+import ./state/scene
 import ./views/heading { Heading }
 import ./views/sky { Sky }
 import ./views/timeline { Timeline }
@@ -44,15 +44,8 @@ task animate {
     last_frame = now
     graphics.resize_to_display(canvas)
     camera.resize(F32(canvas.width) / F32(max(canvas.height, 1)))
-    if current_scene() is some(scene) { painter.draw(canvas, scene) }
+    if scene.current() is some(shown) { painter.draw(canvas, shown) }
   }
-}
-
-// There is nothing to draw until the worker has made the first snapshot.
-fn current_scene() -> Scene? {
-  earlier = try cosmos.snapshots.get(clock.time.floor().to_int_clamped())
-  later = try cosmos.snapshots.get(clock.time.ceil().to_int_clamped())
-  Scene { lens: camera.lens, revision: try cosmos.revision, time: clock.time, earlier, later }
 }
 
 view Page() {

@@ -1,6 +1,10 @@
 // Steps that the page's tests share. The GPU in a test takes about a second for each frame, so it
 // only draws when a test asks to look.
+import shading { Vec2 }
 import test_tabs { BrowserTab, TestColor, css, open_blank_tab, wait }
+import ./history/history { History }
+import ./history/snapshot { Snapshot }
+import ./mist/mist { Mist }
 
 pub fn visit(width: Int = 1000, height: Int = 700, has_touch: Bool = false) -> BrowserTab {
   tab = open_blank_tab()
@@ -36,4 +40,26 @@ pub fn drag(tab: BrowserTab, from: (Int, Int), to: (Int, Int)) {
   tab.pointer_down()
   tab.point_at(css("canvas"), F64(to.0), F64(to.1))
   tab.pointer_up()
+}
+
+pub fn jump_to(tab: BrowserTab, tick: Int) {
+  tab.type("Time", "{tick}")
+  wait(3s)
+}
+
+// Works out the opening mist's history away from the page, to learn where things should be drawn.
+pub fn foresee(ticks: Int) -> (History, Snapshot) {
+  var history = History(Mist.opening())
+  var snapshot = history.begin(Mist.opening())
+  for _ in 0..ticks { snapshot = history.advance() }
+  (history, snapshot)
+}
+
+// Space's 512 cells take up 780 of the window's 1,000 pixels at first, and 1,140 today.
+pub fn pixel_of(place: Vec2, tick: Int) -> (Int, Int) {
+  scale = (780 + 360 * F32(tick) / 160) / 512
+  (
+    (500 + (place.x - 256) * scale).to_int_clamped(),
+    (350 + (place.y - 128) * scale).to_int_clamped(),
+  )
 }

@@ -1,15 +1,24 @@
 // The young universe: ripples that chance put there, and the ones that visitors pressed on top.
 import random
+import shading { vec2 }
 import ../physics/expansion { first_scale }
 import ../physics/fourier { Filter }
 import ../rules/imprint { Imprint, deepest }
 import ../rules/space { columns, rows }
+import ./brushes
 
 // How much denser the deepest press would be today, if it only grew in step with space.
 const press_strength = 6.0
 
 // All of history follows from this.
 pub data Mist { seed: Int, imprint: Imprint = Imprint.blank() }
+
+// The mist that the page opens with has one great thumbprint in the middle.
+pub fn Mist.opening() -> Mist {
+  var opening = Mist { seed: 1 }
+  brushes.thumbprint(edit opening.imprint, vec2(columns, rows) / 2, 125)
+  opening
+}
 
 // Turns a Mist into ripples. It keeps what a new press doesn't change, so as to keep up with a
 // finger.

@@ -7,6 +7,7 @@ import ../history/snapshot { Snapshot, unpack }
 import ../rules/matter { speck_count }
 import ./glow { Densities }
 import ./lens { Lens, shortest }
+import ./rings { Ring }
 import ./specks
 
 // What to draw. `time` falls between the ticks of `earlier` and `later`.
@@ -16,6 +17,7 @@ pub data Scene {
   time: F64,
   earlier: Frozen<Snapshot>,
   later: Frozen<Snapshot>,
+  rings: List<Ring>,
 }
 
 // `loaded` says which revision and ticks the two buffers of places have, so that each is sent only
@@ -39,7 +41,9 @@ pub fn Painter.draw(edit self, canvas: HTMLCanvasElement, scene: Scene) {
   @place_specks(scene)
   var frame = Frame.new(canvas)
   lens = scene.lens
-  pixel_size = lens.size.y / F32(frame.height)
+
+  // The finest line is a little over a pixel wide, or more on a screen whose pixels are tiny.
+  hairline = 1.3 * lens.size.y / F32(min(frame.height, 1100))
   with_mipmaps = Sampler { repeats: false, most_mipmaps: 7 }
   sharp = frame.render_to_texture(
     frame.width,
@@ -50,7 +54,7 @@ pub fn Painter.draw(edit self, canvas: HTMLCanvasElement, scene: Scene) {
     (edit pass) => {
       pass.camera = lens.camera()
       specks.draw_sheet(edit pass, @offsets)
-      specks.draw_dots(edit pass, @offsets, max(pixel_size * 1.3, 0.2))
+      specks.draw_dots(edit pass, @offsets, max(hairline, 0.2))
     },
   )
 
@@ -59,6 +63,7 @@ pub fn Painter.draw(edit self, canvas: HTMLCanvasElement, scene: Scene) {
   frame.render_to_screen(black, (edit pass) => {
     pass.camera = lens.camera()
     pass.fill(pixel => densities.light_at(pixel.position_2d(), lens, youth))
+    rings.draw(edit pass, scene.rings, lens, hairline)
   })
 }
 

@@ -3,14 +3,13 @@ import shading { Vec2 }
 import extra/undo
 import ../mist/brushes
 import ../mist/mist { Mist }
-import ../picture/lens { space_size }
 
 const thumb_radius: F32 = 70
 
 pub type Tool = gather | spread | thumb
 
 pub var tool = Tool.gather
-pub var mist = opening_mist()
+pub var mist = Mist.opening()
 
 // This goes up whenever the mist changes, so that its history is worked out again.
 pub var revision = 0
@@ -22,12 +21,6 @@ var strokes = Map<Int, Vec2>()
 
 pub live can_undo = @earlier_mists.can_undo()
 live depth: F32 = if @tool == :spread { -1 } else { 1 }
-
-fn opening_mist() -> Mist {
-  var opening = Mist { seed: 1 }
-  brushes.thumbprint(edit opening.imprint, space_size / 2, 125)
-  opening
-}
 
 pub fn choose(new_tool: Tool) { @tool = new_tool }
 

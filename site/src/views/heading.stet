@@ -1,5 +1,7 @@
-// The title, and a line that says what's happening or what to do next.
+// The title, a line that says what's happening or what to do next, and a count of what there is.
+
 import ../state/clock
+import ../state/cosmos
 
 pub view Heading() {
   <header>
@@ -7,6 +9,13 @@ pub view Heading() {
       <h1>"Thumbprint on the Universe"</h1>
       <p role="status">{caption_at(clock.tick)}</p>
     </hgroup>
+    if cosmos.snapshots.get(clock.tick) is some(now) {
+      <dl class="census">
+        <div><dt>"specks"</dt><dd>{now.places.size.with_commas()}</dd></div>
+        <div><dt>"knots"</dt><dd>{now.knots.size}</dd></div>
+        <div><dt>"mergers"</dt><dd>{now.mergers_so_far}</dd></div>
+      </dl>
+    }
   </header>
 }
 

@@ -1,0 +1,54 @@
+// Thin circles that are drawn over the picture.
+import gpu
+import graphics { RenderPass }
+import shading { Quad, Rgba, Vec2, rgb, smoothstep }
+import ../history/knots { Knot }
+import ./lens { Lens, shortest }
+
+const knot_color = rgb(1, 0.75, 0.45)
+const merger_color = rgb(1, 0.9, 0.7)
+
+// How many ticks a merger's ripple lasts.
+pub const ripple_ticks = 6
+
+pub data Ring { center: Vec2, radius: F32, color: Rgba }
+
+// A ring for each knot that lasts from one tick to the next, `progress` of the way between them.
+// The small knots' rings are faint, so that they don't hide the web.
+pub fn around_knots(earlier: [Knot], later: [Knot], progress: F32) -> List<Ring> {
+  by_id = Map.of(later, knot => (knot.id, knot))
+  earlier.filter_map(from => {
+    to = try by_id.get(from.id)
+    size = shading.mix(F32(from.size), F32(to.size), progress)
+    Ring {
+      center: from.center + shortest(to.center - from.center) * progress,
+      radius: radius_for(size),
+      color: knot_color.with_alpha(0.012 + 0.3 * smoothstep(120, 800, size)),
+    }
+  })
+}
+
+// A ring that spreads and fades from a knot that swallowed another, `age` ticks ago.
+pub fn ripple(knot: Knot, age: F32) -> Ring {
+  progress = age / ripple_ticks
+  Ring {
+    center: knot.center,
+    radius: radius_for(F32(knot.size)) * (0.5 + 2.5 * progress.sqrt()),
+    color: merger_color.with_alpha(0.8 * (1 - progress).powi(2)),
+  }
+}
+
+fn radius_for(size: F32) -> F32 { 1.5 + size.sqrt() * 0.2 }
+
+pub fn draw(edit pass: RenderPass, rings: [Ring], lens: Lens, line_width: F32) {
+  pass.draw_quads(
+    gpu.Buffer.of(rings),
+    :alpha,
+    ring => Quad.square(lens.offset_of(ring.center), ring.radius + line_width),
+    (pixel, ring) => {
+      distance = (pixel.uv * 2 - 1).length() * (ring.radius + line_width)
+      coverage = smoothstep(line_width, 0, (distance - ring.radius).abs())
+      ring.color.rgb().with_alpha(ring.color.a * coverage)
+    },
+  )
+}
