@@ -18,6 +18,7 @@ main {
   pointer-events: none;
   user-select: none;
 }
+canvas { cursor: grab; }
 canvas.smudging { cursor: crosshair; }
 canvas, .panel, dialog { pointer-events: auto; }
 
@@ -56,7 +57,7 @@ main > footer {
 }
 .apology { margin: auto; padding: 1rem 1.5rem; }
 
-.timeline { flex: 0 1 36rem; min-width: 0; }
+.timeline { flex: 0 1 41rem; min-width: 0; }
 .timeline .primary { flex: none; width: 9.8rem; white-space: nowrap; }
 .timeline input { flex: 1; min-width: 3rem; margin-inline: 0.4rem; }
 .age { display: grid; flex: none; width: 9.5rem; margin: 0; line-height: 1.2; white-space: nowrap; }

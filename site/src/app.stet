@@ -40,8 +40,10 @@ task animate {
   var last_frame = await Window.next_frame()
   loop {
     now = await Window.next_frame()
-    clock.pass(min((now - last_frame) / 1000.0, longest_frame))
+    seconds = min((now - last_frame) / 1000.0, longest_frame)
     last_frame = now
+    clock.pass(seconds)
+    camera.pass(seconds)
     graphics.resize_to_display(canvas)
     camera.resize(F32(canvas.width) / F32(max(canvas.height, 1)))
     if scene.current() is some(shown) { painter.draw(canvas, shown) }

@@ -6,7 +6,8 @@ import ../mist/mist { Mist }
 
 const thumb_radius: F32 = 70
 
-pub type Tool = gather | spread | thumb
+// The last tool moves the view, and leaves the mist alone.
+pub type Tool = gather | spread | thumb | slide
 
 pub var tool = Tool.gather
 pub var mist = Mist.opening()

@@ -1,5 +1,5 @@
 import test_tabs { BrowserTab, css, wait }
-import ../visits { brightness, drag, look, visit }
+import ../visits { brightness, drag, foresee, jump_to, look, pixel_of, visit }
 
 with test_tabs
 
@@ -44,4 +44,36 @@ test "two fingers smudge at once, each along its own line" {
   expect line_brightness(tab, 180, 220) > before[0] + 30
   expect (line_brightness(tab, 180, 300) - before[1]).abs() < 5
   expect line_brightness(tab, 180, 380) > before[2] + 30
+}
+
+test "a knot that's dragged out of one edge comes in at the opposite one, and the wheel zooms on it" {
+  set_time_limit(12m)
+  (_, snapshot) = foresee(60)
+  largest = snapshot.knots.max_by(knot => knot.size) else panic("no knots")
+  (x, y) = pixel_of(largest.center, 60)
+  tab = visit()
+  jump_to(tab, 60)
+
+  // Space is now 915 pixels wide, so the last three drags take the knot once round it.
+  drag(tab, (x, y), (500, 350))
+  for _ in 0..3 { drag(tab, (200, 400), (505, 400)) }
+  look(tab)
+  expect brightness(tab, 500, 350) > 600
+  small = bright_points_around(tab, 500, 350)
+
+  // A test's wheel turns over the middle of the canvas.
+  for _ in 0..4 { tab.scroll_by(css("canvas"), 0.0, -100.0) }
+  look(tab)
+  expect brightness(tab, 500, 350) > 600 and bright_points_around(tab, 500, 350) > 2 * small
+
+  tab.click("See all of space")
+  wait(4s)
+  look(tab)
+  expect brightness(tab, x, y) > 600 and tab.is_disabled("See all of space")
+}
+
+fn bright_points_around(tab: BrowserTab, x: Int, y: Int) -> Int {
+  List
+    .filled_by(81, k => brightness(tab, x - 16 + k % 9 * 4, y - 16 + k / 9 * 4))
+    .count(seen => seen > 550)
 }

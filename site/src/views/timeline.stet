@@ -1,6 +1,7 @@
 // The clock's controls.
 import icons { Icon }
 import ../physics/expansion { first_scale, scale_at, today, years_at }
+import ../state/camera
 import ../state/clock
 
 pub view Timeline() {
@@ -39,6 +40,15 @@ pub view Timeline() {
       <b>{age_at(clock.tick)}</b>
       <small>"space stretched {(scale_at(F64(clock.tick)) / first_scale).to_fixed(0)}×"</small>
     </p>
+    <button
+      class="ghost icon"
+      aria-label="See all of space"
+      data-tip="See all of space"
+      disabled={camera.shows_all}
+      on.click={camera.show_all()}
+    >
+      <Icon name={icons.scan}/>
+    </button>
   </div>
 }
 

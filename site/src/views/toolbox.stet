@@ -13,6 +13,9 @@ pub view Toolbox() {
     <ToolButton tool={:thumb} label="Thumb" tip="Press a whorl of ripples">
       <Icon name={icons.fingerprint_pattern}/>
     </ToolButton>
+    <ToolButton tool={:slide} label="Slide" tip="Drag or pinch to move the view">
+      <Icon name={icons.hand}/>
+    </ToolButton>
     <button
       class="ghost icon"
       aria-label="Undo"
