@@ -8,6 +8,7 @@ import ./picture/painter { Painter }
 import ./state/camera
 import ./state/clock
 import ./state/scene
+import ./state/tracing
 import ./views/heading { Heading }
 import ./views/sky { Sky }
 import ./views/timeline { Timeline }
@@ -44,6 +45,7 @@ task animate {
     last_frame = now
     clock.pass(seconds)
     camera.pass(seconds)
+    tracing.pass(seconds)
     graphics.resize_to_display(canvas)
     camera.resize(F32(canvas.width) / F32(max(canvas.height, 1)))
     if scene.current() is some(shown) { painter.draw(canvas, shown) }

@@ -63,3 +63,5 @@ pub fn pixel_of(place: Vec2, tick: Int) -> (Int, Int) {
     (350 + (place.y - 128) * scale).to_int_clamped(),
   )
 }
+
+pub fn tap(tab: BrowserTab, at: (Int, Int)) { drag(tab, at, at) }

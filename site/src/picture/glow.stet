@@ -72,7 +72,7 @@ pub fn Densities.light_at(self, offset: Vec2, lens: Lens, youth: F32) -> Rgb {
   halo = violet.mix(gold, smoothstep(1, 6, wide.g))
     * (wide.g * wide.g / (wide.g + 9) * 0.42 * (1 - youth))
   light = color_of(mix(soft.r, soft.g, crowding) * contrast, youth) * density + halo
-  exposed(night + light * edge_shade(offset))
+  night + light * edge_shade(offset)
 }
 
 // Past its edges space repeats, and the copies are dimmer.
@@ -92,4 +92,4 @@ fn color_of(density: F32, youth: F32) -> Rgb {
 }
 
 // Bright light fades gently to white, as it does on film.
-fn exposed(light: Rgb) -> Rgb { light.map(amount => 1 - exp(-amount)) }
+pub fn exposed(light: Rgb) -> Rgb { light.map(amount => 1 - exp(-amount)) }

@@ -1,11 +1,13 @@
 // Draws a frame. The painter owns all that's on the GPU, and can make it again from the snapshots.
 import browser
 import gpu
-import graphics { Frame, Sampler }
+import graphics { Frame, Sampler, Texture }
 import shading { Vec2, black, exp, transparent }
 import ../history/snapshot { Snapshot, unpack }
 import ../rules/matter { speck_count }
+import ../state/tracing { Choice, Trace }
 import ./glow { Densities }
+import ./highlight { Highlight }
 import ./lens { Lens, shortest }
 import ./rings { Ring }
 import ./specks
@@ -18,6 +20,8 @@ pub data Scene {
   earlier: Frozen<Snapshot>,
   later: Frozen<Snapshot>,
   rings: List<Ring>,
+  traced: Trace?,
+  highlight_strength: F32,
 }
 
 // `loaded` says which revision and ticks the two buffers of places have, so that each is sent only
@@ -27,6 +31,8 @@ pub type Painter {
   earlier: gpu.Buffer<u32>,
   later: gpu.Buffer<u32>,
   offsets: gpu.Buffer<Vec2>,
+  highlighted: Choice? = none,
+  highlight: Highlight? = none,
 }
 
 pub fn Painter.new() -> Painter {
@@ -39,32 +45,51 @@ pub fn Painter.new() -> Painter {
 
 pub fn Painter.draw(edit self, canvas: HTMLCanvasElement, scene: Scene) {
   @place_specks(scene)
+  @load_highlight(scene.traced)
   var frame = Frame.new(canvas)
-  lens = scene.lens
+  (lens, strength) = (scene.lens, scene.highlight_strength)
 
   // The finest line is a little over a pixel wide, or more on a screen whose pixels are tiny.
   hairline = 1.3 * lens.size.y / F32(min(frame.height, 1100))
-  with_mipmaps = Sampler { repeats: false, most_mipmaps: 7 }
-  sharp = frame.render_to_texture(
+  dot_radius = max(hairline, 0.16)
+  sharp = @draw_matter(edit frame, lens, dot_radius)
+  densities = Densities(edit frame, sharp, lens)
+
+  // The rest of the universe dims behind a highlight.
+  (youth, exposure) = (exp(F32(scene.time) / -4.5), 1 - 0.5 * strength)
+  frame.render_to_screen(black, (edit pass) => {
+    pass.camera = lens.camera()
+    pass.fill(
+      pixel => glow.exposed(densities.light_at(pixel.position_2d(), lens, youth) * exposure)
+    )
+    if @highlight is some(lit) {
+      lit.draw_patch(edit pass, lens, youth, strength)
+      lit.draw_members(edit pass, @offsets, max(hairline, 0.24 + 0.12 * youth), strength)
+    }
+
+    rings.draw(edit pass, scene.rings, lens, hairline)
+  })
+}
+
+fn Painter.draw_matter(self, edit frame: Frame, lens: Lens, dot_radius: F32) -> Texture {
+  frame.render_to_texture(
     frame.width,
     frame.height,
     transparent,
     format: :rg16_float,
-    sampler: with_mipmaps,
+    sampler: Sampler { repeats: false, most_mipmaps: 7 },
     (edit pass) => {
       pass.camera = lens.camera()
       specks.draw_sheet(edit pass, @offsets)
-      specks.draw_dots(edit pass, @offsets, max(hairline, 0.2))
+      specks.draw_dots(edit pass, @offsets, dot_radius)
     },
   )
+}
 
-  densities = Densities(edit frame, sharp, lens)
-  youth = exp(F32(scene.time) / -4.5)
-  frame.render_to_screen(black, (edit pass) => {
-    pass.camera = lens.camera()
-    pass.fill(pixel => densities.light_at(pixel.position_2d(), lens, youth))
-    rings.draw(edit pass, scene.rings, lens, hairline)
-  })
+fn Painter.load_highlight(edit self, traced: Trace?) {
+  if @highlighted == traced?.choice { return }
+  @highlighted = traced?.choice
+  @highlight = traced.map(shown => Highlight(shown.origins.lit))
 }
 
 // Works out where each speck is between two ticks, as an offset from the lens's center.

@@ -73,11 +73,11 @@ fn brightness(speck: Int) -> F32 { 0.65 + 4.55 * random(2 * speck_count + speck)
 
 // Dots in perfect rows would shimmer against the screen's pixels, so each is drawn a little out of
 // place, by at most half a cell each way.
-pub fn dot_center(offsets: gpu.Buffer<Vec2>, speck: Int) -> Vec2 {
+fn dot_center(offsets: gpu.Buffer<Vec2>, speck: Int) -> Vec2 {
   offsets.items()[speck] + vec2(random(2 * speck), random(2 * speck + 1)) - 0.5
 }
 
 // A dot is cut from the triangle that fits around a circle of radius 1.
-pub fn dot_corner(vertex: Int) -> Vec2 { direction(F32(vertex % 3) * tau / 3) * 2 }
+fn dot_corner(vertex: Int) -> Vec2 { direction(F32(vertex % 3) * tau / 3) * 2 }
 
-pub fn dot_shape(from_center: Vec2) -> F32 { smoothstep(1, 0, from_center.length()) }
+fn dot_shape(from_center: Vec2) -> F32 { smoothstep(1, 0, from_center.length()) }

@@ -25,7 +25,7 @@ pub live shows_all = @goal.zoom == 1 and shortest(@goal.center - space_size / 2)
 
 pub fn resize(new_aspect: F32) { @aspect = new_aspect }
 
-pub fn glide_to(place: Vec2, zoom: F32) {
+fn glide_to(place: Vec2, zoom: F32) {
   @goal = Aim {
     center: @aim.center + shortest(place - @aim.center),
     zoom: clamp(zoom, 1, closest_zoom),
@@ -33,6 +33,12 @@ pub fn glide_to(place: Vec2, zoom: F32) {
 }
 
 pub fn show_all() { glide_to(space_size / 2, 1) }
+
+// Closes in on a place, until the window's shorter side spans about this many cells.
+pub fn frame(place: Vec2, span: F32) {
+  whole = fitted_size(@aspect)
+  glide_to(place, min(whole.x, whole.y) / span)
+}
 
 pub fn pass(seconds: F64) {
   progress = 1 - exp(F32(seconds) * -3)

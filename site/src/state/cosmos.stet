@@ -5,6 +5,7 @@ import ../history/snapshot { Snapshot }
 import ../physics/expansion { today }
 import ./clock
 import ./easel
+import ./tracing
 
 // How many ticks the worker tries to keep ahead of the clock.
 const lead = 6
@@ -22,6 +23,11 @@ task work_out_history {
   loop {
     if @revision != easel.revision {
       await begin(edit history)
+    } else if tracing.wanted is some(choice) and choice.revision == @revision {
+      tracing.answer(
+        choice,
+        await history.run((edit it) => it.origins(choice.tick, choice.cluster)),
+      )
     } else if @snapshots.size <= @last_tick_wanted {
       next = await history.run((edit it) => it.advance())
       @snapshots.push(Frozen.of(next))

@@ -4,6 +4,7 @@ import ../picture/rings { Ring, ripple_ticks }
 import ./camera
 import ./clock
 import ./cosmos
+import ./tracing
 
 // There's nothing to draw until the worker has made the first snapshot.
 pub fn current() -> Scene? {
@@ -20,6 +21,8 @@ pub fn current() -> Scene? {
     earlier,
     later,
     rings: marks,
+    traced: tracing.shown,
+    highlight_strength: tracing.strength,
   }
 }
 

@@ -5,6 +5,10 @@ import extra/gestures
 import ../state/camera
 import ../state/clock
 import ../state/easel
+import ../state/tracing
+
+// A touch may miss a knot by this many pixels.
+const touch_reach = 24.0
 
 pub var canvas: HTMLCanvasElement? = none
 
@@ -38,7 +42,8 @@ fn move(event: PointerEvent) {
 
 fn lift(event: PointerEvent) {
   easel.lift(event.id)
-  @pointers.lift(event)
+  reach = camera.lens.size.y * uv_of(event, 0.0, touch_reach).y
+  if @pointers.lift(event) and not clock.is_at_start { tracing.touch(place_of(event), reach) }
 }
 
 fn cancel(event: PointerEvent) {

@@ -1,0 +1,54 @@
+// The knot that a visitor has touched, and where it came from.
+import shading { Vec2 }
+import ../history/history { Origins }
+import ../picture/lens { shortest }
+import ./camera
+import ./clock
+import ./cosmos
+
+pub data Choice { revision: Int, tick: Size, cluster: Size }
+pub data Trace { choice: Choice, origins: Frozen<Origins> }
+
+// A choice is `wanted` until the worker has answered it.
+pub var wanted: Choice? = none
+pub var shown: Trace? = none
+
+// This rises from 0 to 1 as the highlight fades in.
+pub var strength: F32 = 0
+
+// The specks stay lit when the mist is changed, so that the visitor can see where they go instead.
+// But the knot and its family belong to a history that's gone.
+pub live is_outdated = @shown is some(lit) and lit.choice.revision != cosmos.revision
+
+// Chooses the nearest knot, or lets go of the chosen one if there's none within reach.
+pub fn touch(place: Vec2, reach: F32) {
+  now = cosmos.snapshots.get(clock.tick) else return
+  gaps = now.knots.map(knot => shortest(knot.center - place).length() - knot.radius)
+  if gaps.min() is some(gap) and gap <= reach and gaps.find(gap) is some(cluster) {
+    choose(cluster)
+  } else {
+    let_go()
+  }
+}
+
+fn choose(cluster: Size) {
+  revision = cosmos.revision else return
+  clock.pause()
+  @wanted = Choice { revision, tick: clock.tick, cluster }
+}
+
+pub fn let_go() {
+  if @shown is not none { camera.show_all() }
+  (@wanted, @shown, @strength) = (none, none, 0)
+}
+
+// An answer is dropped if the visitor has moved on while the worker was busy.
+pub fn answer(choice: Choice, take origins: Origins) {
+  if @wanted != choice { return }
+  camera.frame(origins.patch.center, origins.patch.radius * 4 + 40)
+  (@wanted, @shown) = (none, Trace { choice, origins: Frozen.of(origins) })
+}
+
+pub fn pass(seconds: F64) {
+  if @shown is not none { @strength = min(@strength + F32(seconds) * 2, 1) }
+}
