@@ -66,7 +66,24 @@ main > footer {
 .toolbox { flex-wrap: wrap; justify-content: center; gap: 0.15rem; }
 .toolbox [aria-pressed="true"] { color: #ffd59e; background: #f5b56b26; }
 
+.knot {
+  flex-direction: column;
+  align-items: stretch;
+  align-self: flex-end;
+  gap: 0.6rem;
+  width: 19rem;
+  padding: 0.8rem 1rem;
+  overflow: auto;
+}
+.knot > * { flex: none; margin: 0; }
+.knot header { display: flex; align-items: center; justify-content: space-between; }
+.knot h2 { margin: 0; font: 400 1.4rem Georgia, "Times New Roman", serif; color: #5cf2d0; }
+.knot small { color: #b9b3d4; }
+
 @media (max-width: 40rem) {
+  .knot { gap: 0.3rem; width: 100%; padding-block: 0.5rem; font-size: 0.85rem; }
+  .knot small, main:has(.knot) > header { display: none; }
+  .rivers { max-height: 3.5rem; }
   h1 { font-size: 1.25rem; }
   main > header { flex-direction: column; gap: 0.4rem; }
   .timeline { flex-wrap: wrap; }

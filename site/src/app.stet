@@ -10,6 +10,7 @@ import ./state/clock
 import ./state/scene
 import ./state/tracing
 import ./views/heading { Heading }
+import ./views/knot_card { KnotCard }
 import ./views/sky { Sky }
 import ./views/timeline { Timeline }
 import ./views/toolbox { Toolbox }
@@ -59,6 +60,7 @@ view Page() {
     if @has_gpu == false {
       <p class="apology panel">"This page needs WebGPU."</p>
     } else {
+      if tracing.shown is some(traced) { <KnotCard origins={traced.origins.value}/> }
       <footer>
         <Timeline/>
         if clock.is_at_start { <Toolbox/> }

@@ -9,7 +9,10 @@ pub data Record { clusters: Clusters, knots: List<Knot>, merged_into: Map<Int, I
 // It ends just before the knot merged into the one that it `joins`.
 pub data Branch { id: Int, joins: Int?, tint: Tint, born: Int, sizes: List<Int> }
 
-// The family of a knot in the last record. Its own branch is first.
+pub fn Branch.last_tick(self) -> Int { @born + @sizes.size - 1 }
+
+// The family of a knot in the last record. Each branch is followed by those that joined it, from
+// the earliest, so that they can be drawn side by side without crossing.
 pub fn branches_of(id: Int, records: [Record]) -> List<Branch> {
   merged_into = records[records.size - 1].merged_into
   var branches = List<Branch>(), waiting: List<Int> = [id]
@@ -23,7 +26,8 @@ pub fn branches_of(id: Int, records: [Record]) -> List<Branch> {
       sizes,
     })
 
-    waiting.append(merged_into.filter((_, into) => into == next).keys())
+    joiners = merged_into.filter((_, into) => into == next).keys()
+    waiting.append(joiners.sorted_by(joiner => -last_seen(joiner, records)))
   }
 
   branches
@@ -35,11 +39,15 @@ fn tint_for(branch: Size) -> Tint {
 }
 
 fn life_of(id: Int, records: [Record]) -> (Int, List<Int>) {
-  sizes = records.map(record => record.knots.first_where(knot => knot.id == id)?.size else 0)
-  born = sizes.find_where(size => size > 0) else panic("no knot ever had this id")
-  last = sizes.find_last_where(size => size > 0) else born
-  (born, sizes[born..=last])
+  born = records.find_where(record => record.size_of(id) > 0) else panic("no knot had this id")
+  (born, records[born..=last_seen(id, records)].map(record => record.size_of(id)))
 }
+
+fn last_seen(id: Int, records: [Record]) -> Int {
+  records.find_last_where(record => record.size_of(id) > 0) else panic("no knot had this id")
+}
+
+fn Record.size_of(self, id: Int) -> Int { @knots.first_where(knot => knot.id == id)?.size else 0 }
 
 // Gives each of these specks the tint of the first branch that it was in.
 pub fn tints_of(members: [Size], branches: [Branch], records: [Record]) -> List<Tint> {

@@ -4,6 +4,7 @@ import ./cosmos
 
 pub table Pace | ticks_per_second: F64 {
   playing      | 4.0
+  tracing      | 16.0
   rewinding    | 70.0
   jumping      | 2000.0
 }

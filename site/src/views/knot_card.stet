@@ -1,0 +1,61 @@
+// Tells the story of the chosen knot.
+import icons { Icon }
+import ../history/history { Origins }
+import ../state/clock
+import ../state/tracing
+import ./rivers { Rivers }
+import ./timeline { age_at }
+
+const name_starts: List<Text> = [
+  "Al", "Bel", "Cor", "Del", "Er", "Fen", "Hal", "Is", "Kal", "Lum", "Mir", "Nev", "Or", "Pell",
+  "Sol", "Tar", "Vel",
+]
+
+const name_middles: List<Text> = ["an", "ar", "el", "en", "id", "im", "or"]
+const name_ends: List<Text> = ["a", "ia", "is", "on", "e", "us"]
+
+pub view KnotCard(origins: Origins) {
+  live specks = "{origins.knot.size.with_commas()} specks"
+
+  <aside class="knot panel" aria-label="The chosen knot">
+    <header>
+      <h2>{name_of(origins.knot.id)}</h2>
+      <button class="ghost icon small" aria-label="Let go" on.click={tracing.let_go()}>
+        <Icon name={icons.x}/>
+      </button>
+    </header>
+    if tracing.is_outdated {
+      <p>"These {@specks} made this knot before the mist was changed. See where they go now."</p>
+    } else {
+      <p>"{@specks} at {age_at(origins.tick)}. {ancestry(origins.branches.size - 1)}"</p>
+      <Rivers branches={origins.branches} now={clock.tick}/>
+      if clock.goal < origins.tick {
+        <button on.click={clock.head_for(origins.tick, :tracing)}>
+          <Icon name={icons.fast_forward}/>"Watch it form"
+        </button>
+      } else {
+        <button on.click={clock.head_for(0, :tracing)}>
+          <Icon name={icons.rewind}/>"Trace it back"
+        </button>
+      }
+    }
+    <small>"The outline shows where its specks began."</small>
+  </aside>
+}
+
+// The lists' lengths have no common factor, so the names only repeat after 714 knots.
+fn name_of(id: Int) -> Text {
+  name_starts[id % name_starts.size]
+    + name_middles[id % name_middles.size]
+    + name_ends[id % name_ends.size]
+}
+
+fn ancestry(mergers: Int) -> Text {
+  if mergers == 0 {
+    "It grew without a merger."
+  } else {
+    "It took in {mergers.with_noun("other knot", "other knots")}."
+  }
+}
+
+expect Set.of(List.filled_by(714, name_of)).size == 714
