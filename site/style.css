@@ -20,7 +20,7 @@ main {
 }
 canvas { cursor: grab; }
 canvas.smudging { cursor: crosshair; }
-canvas, .panel, dialog { pointer-events: auto; }
+canvas, .panel, .floating-panel, dialog { pointer-events: auto; }
 
 main > header {
   display: flex;

@@ -6,6 +6,7 @@ import ../history/knots { Knot }
 import ./lens { Lens, shortest }
 
 const knot_color = rgb(1, 0.75, 0.45)
+const guide_color = rgb(0.45, 1, 0.8)
 const merger_color = rgb(1, 0.9, 0.7)
 
 // How many ticks a merger's ripple lasts.
@@ -37,6 +38,9 @@ pub fn ripple(knot: Knot, age: F32) -> Ring {
     color: merger_color.with_alpha(0.8 * (1 - progress).powi(2)),
   }
 }
+
+// A dot of the outline that a visitor is trying to grow.
+pub fn guide_dot(center: Vec2) -> Ring { Ring { center, radius: 0.3, color: guide_color.opaque() } }
 
 fn radius_for(size: F32) -> F32 { 1.5 + size.sqrt() * 0.2 }
 

@@ -2,6 +2,7 @@
 import ../picture/painter { Scene }
 import ../picture/rings { Ring, ripple_ticks }
 import ./camera
+import ./challenge
 import ./clock
 import ./cosmos
 import ./tracing
@@ -13,6 +14,7 @@ pub fn current() -> Scene? {
   later = try cosmos.snapshots.get(clock.time.ceil().to_int_clamped())
   var marks = rings.around_knots(earlier.knots, later.knots, F32(clock.time - F64(tick)))
   if clock.is_playing { marks.append(merger_ripples(tick)) }
+  marks.append(challenge.outline.map(rings.guide_dot))
 
   Scene {
     lens: camera.lens,

@@ -1,5 +1,6 @@
 // The title, a line that says what's happening or what to do next, and a count of what there is.
 
+import ../state/challenge
 import ../state/clock
 import ../state/cosmos
 
@@ -7,7 +8,7 @@ pub view Heading() {
   <header>
     <hgroup>
       <h1>"Thumbprint on the Universe"</h1>
-      <p role="status">{caption_at(clock.tick)}</p>
+      <p role="status">{caption()}</p>
     </hgroup>
     if cosmos.snapshots.get(clock.tick) is some(now) {
       <dl class="census">
@@ -17,6 +18,17 @@ pub view Heading() {
       </dl>
     }
   </header>
+}
+
+fn caption() -> Text {
+  shape = challenge.shape else return caption_at(clock.tick)
+  if clock.tick == 0 {
+    "Gather the mist along the dotted {shape.name}, then start the clock."
+  } else if clock.is_today and challenge.score is some(score) {
+    "The web covers {score}% of the {shape.name}. Touch a knot to see where it came from."
+  } else {
+    caption_at(clock.tick)
+  }
 }
 
 table caption_at(tick: Int) -> Str {

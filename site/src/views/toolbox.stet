@@ -1,5 +1,8 @@
 // The tools for the young mist.
 import icons { Icon }
+import widgets/menus
+import ../mist/shapes { Shape }
+import ../state/challenge
 import ../state/easel { Tool }
 
 pub view Toolbox() {
@@ -28,7 +31,25 @@ pub view Toolbox() {
     <button class="ghost" on.click={easel.start_afresh()}>
       <Icon name={icons.dices}/>"Fresh mist"
     </button>
+    <ShapeMenu/>
   </div>
+}
+
+view ShapeMenu() {
+  <menus.Menu class="ghost">
+    view label() {
+      <Icon name={icons.heart}/>
+      "Grow a shape"
+    }
+    for shape in Shape.all {
+      <menus.RadioItem checked={challenge.shape == shape} on.click={challenge.choose(shape)}>
+        {shape.label}
+      </menus.RadioItem>
+    }
+    <menus.RadioItem checked={challenge.shape is none} on.click={challenge.choose(none)}>
+      "None"
+    </menus.RadioItem>
+  </menus.Menu>
 }
 
 view ToolButton(tool: Tool, label: Str, tip: Str, children: view()) {

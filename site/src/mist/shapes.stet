@@ -1,0 +1,70 @@
+// Shapes to try to grow, and how well the web has followed one.
+import math { tau }
+import shading { Vec2, cos, direction, floor, fract, sin, vec2 }
+import ../history/snapshot { unpack }
+import ../rules/space { cell_at, columns, rows }
+
+const point_spacing: F32 = 5
+
+// The web covers a point if there's more matter than the mean within this many cells of it.
+const leeway = 4
+
+pub table Shape | label: Str {
+  heart         | "Heart"
+  star          | "Star"
+  spiral        | "Spiral"
+  bow           | "Bow"
+}
+
+// Evenly spaced points along the shape, in cells.
+pub fn Shape.outline(self) -> List<Vec2> {
+  var points = List<Vec2>()
+  for thousandths in 0..1000 {
+    point = vec2(columns, rows) / 2 + @point_at(F32(thousandths) / 1000)
+    if points.last() is some(last) and (point - last).length() < point_spacing { continue }
+    points.push(point)
+  }
+
+  points
+}
+
+// `along` runs from 0 to 1.
+fn Shape.point_at(self, along: F32) -> Vec2 {
+  angle = along * tau
+  match self {
+    :heart => vec2(
+      16 * sin(angle).powi(3),
+      5 * cos(2 * angle) + 2 * cos(3 * angle) - 13 * cos(angle) - 2,
+    ) * 6
+    :star =>
+      star_corner(floor(along * 10)).mix(star_corner(floor(along * 10) + 1), fract(along * 10))
+    :spiral => direction(along.sqrt() * 2.25 * tau) * vec2(125, 92) * along.sqrt()
+    :bow => vec2(cos(angle) * 150, sin(2 * angle) * 62)
+  }
+}
+
+fn star_corner(number: F32) -> Vec2 {
+  radius: F32 = if fract(number / 2) == 0 { 100 } else { 48 }
+  direction((number / 10 - 0.25) * tau) * radius + vec2(0, 8)
+}
+
+// How much of the outline these specks cover, in percent.
+pub fn Shape.coverage(self, places: [u32]) -> Int {
+  var counts = List.filled(columns * rows, 0)
+  for packed in places { counts[cell_of(unpack(packed), 0, 0)] += 1 }
+  points = @outline()
+  points.count(point => is_crowded(point, counts)) * 100 / points.size
+}
+
+fn is_crowded(point: Vec2, counts: [Int]) -> Bool {
+  var excess = 0
+  for down in -leeway..=leeway {
+    for across in -leeway..=leeway { excess += counts[cell_of(point, across, down)] - 1 }
+  }
+
+  excess > 0
+}
+
+fn cell_of(place: Vec2, across: Int, down: Int) -> Size {
+  cell_at(place.x.to_int_clamped() + across, place.y.to_int_clamped() + down)
+}

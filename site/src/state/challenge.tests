@@ -1,0 +1,31 @@
+import test_tabs { BrowserTab, css }
+import ../visits { color, jump_to, look, pixel_of, visit }
+
+with test_tabs
+
+fn draw_along(tab: BrowserTab, points: [Vec2]) {
+  for k in 0..points.size by 2 {
+    (x, y) = pixel_of(points[k], 0)
+    tab.point_at(css("canvas"), F64(x), F64(y))
+    if k == 0 { tab.pointer_down() }
+  }
+
+  tab.pointer_up()
+}
+
+test "a visitor who follows the dotted heart grows one, and is told how well" {
+  set_time_limit(12m)
+  tab = visit()
+  tab.click("Fresh mist")
+  tab.click("Grow a shape")
+  tab.click("Heart")
+  expect tab.is_visible("Gather the mist along the dotted heart, then start the clock.")
+  look(tab)
+  (x, y) = pixel_of(Shape.heart.outline()[28], 0)
+  expect color(tab, x, y).g > 180 and color(tab, x + 8, y).g < 140
+
+  draw_along(tab, Shape.heart.outline())
+  jump_to(tab, today)
+  caption = tab.texts(css("hgroup p"))[0]
+  expect (caption.strip_prefix("The web covers ")?.cut('%').0.to_int() else 0) >= 60
+}
