@@ -55,6 +55,7 @@ main > footer {
   border-radius: 1rem;
   background: #0a0b1ce6;
 }
+.touring { margin: 0; padding-inline: 1.2rem; color: #ffd59e; }
 .apology { margin: auto; padding: 1rem 1.5rem; }
 
 .timeline { flex: 0 1 41rem; min-width: 0; }

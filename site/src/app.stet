@@ -8,6 +8,7 @@ import ./picture/painter { Painter }
 import ./state/camera
 import ./state/clock
 import ./state/scene
+import ./state/tour
 import ./state/tracing
 import ./views/heading { Heading }
 import ./views/knot_card { KnotCard }
@@ -54,7 +55,7 @@ task animate {
 }
 
 view Page() {
-  <main class="dark">
+  <main class="dark" on.pointerdown={tour.give_way()} on.wheel={tour.give_way()} on.keydown={tour.give_way()}>
     <Sky/>
     <Heading/>
     if @has_gpu == false {
@@ -63,7 +64,11 @@ view Page() {
       if tracing.shown is some(traced) { <KnotCard origins={traced.origins.value}/> }
       <footer>
         <Timeline/>
-        if clock.is_at_start { <Toolbox/> }
+        if tour.is_on {
+          <p class="touring panel">"Touch anywhere to take over"</p>
+        } else if clock.is_at_start {
+          <Toolbox/>
+        }
       </footer>
     }
     <tooltips.Tooltips/>

@@ -31,6 +31,16 @@ pub fn touch(place: Vec2, reach: F32) {
   }
 }
 
+// Chooses the largest knot, or the next one down from the knot that's chosen already.
+pub fn choose_next() {
+  now = cosmos.snapshots.get(clock.tick) else return
+  ranked = List.filled_by(now.knots.size, k => k).sorted_by(cluster => -now.knots[cluster].size)
+  if ranked.is_empty() { return }
+  chosen_id = if @is_outdated { none } else { @shown?.origins.knot.id }
+  rank = ranked.find_where(cluster => now.knots[cluster].id == chosen_id) else -1
+  choose(ranked[(rank + 1) % ranked.size])
+}
+
 fn choose(cluster: Size) {
   revision = cosmos.revision else return
   clock.pause()

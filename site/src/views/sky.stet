@@ -5,6 +5,7 @@ import extra/gestures
 import ../state/camera
 import ../state/clock
 import ../state/easel
+import ../state/tour
 import ../state/tracing
 
 // A touch may miss a knot by this many pixels.
@@ -36,6 +37,7 @@ fn press(event: PointerEvent) {
 }
 
 fn move(event: PointerEvent) {
+  tour.notice_visitor()
   if @is_smudging { easel.drag(event.id, place_of(event)) }
   if @pointers.move(event) is some(motion) { steer(event, motion) }
 }
