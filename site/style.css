@@ -13,6 +13,9 @@ main {
   flex-direction: column;
   gap: 0.75rem;
   padding: 1rem 1.25rem;
+  --popover: #14152b;
+  --card: #14152b;
+  --secondary: #262848;
   color: #f1ecfa;
   background: none;
   pointer-events: none;
@@ -20,7 +23,7 @@ main {
 }
 canvas { cursor: grab; }
 canvas.smudging { cursor: crosshair; }
-canvas, .panel, .floating-panel, dialog { pointer-events: auto; }
+canvas, .panel, .help, .floating-panel, dialog { pointer-events: auto; }
 
 main > header {
   display: flex;
@@ -32,6 +35,7 @@ main > header {
   text-shadow: 0 0 0.5rem #03040c;
 }
 h1 { margin: 0; font: 400 1.7rem/1.3 Georgia, "Times New Roman", serif; color: #ffe3bd; }
+hgroup { flex: 1; }
 hgroup p { margin: 0; color: #d5d0ea; }
 
 .census { display: flex; gap: 1.5rem; margin: 0; }
@@ -86,7 +90,9 @@ main > footer {
   .knot small, main:has(.knot) > header { display: none; }
   .rivers { max-height: 3.5rem; }
   h1 { font-size: 1.25rem; }
-  main > header { flex-direction: column; gap: 0.4rem; }
+  main > header { flex-wrap: wrap; gap: 0.4rem; }
+  hgroup { flex-basis: 100%; }
+  .toolbox button { padding-inline: 0.45rem; font-size: 0.85rem; }
   .timeline { flex-wrap: wrap; }
   .timeline input { order: 1; flex-basis: 90%; }
   .age { flex: 1; width: 0; font-size: 0.8rem; }

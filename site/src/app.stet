@@ -11,6 +11,7 @@ import ./state/scene
 import ./state/tour
 import ./state/tracing
 import ./views/heading { Heading }
+import ./views/help
 import ./views/knot_card { KnotCard }
 import ./views/sky { Sky }
 import ./views/timeline { Timeline }
@@ -55,7 +56,7 @@ task animate {
 }
 
 view Page() {
-  <main class="dark" on.pointerdown={tour.give_way()} on.wheel={tour.give_way()} on.keydown={tour.give_way()}>
+  <main class="dark" on.pointerdown={tour.give_way()} on.wheel={tour.give_way()} on.keydown={help.press_key(event)}>
     <Sky/>
     <Heading/>
     if @has_gpu == false {

@@ -3,6 +3,7 @@
 import ../state/challenge
 import ../state/clock
 import ../state/cosmos
+import ./help { Help }
 
 pub view Heading() {
   <header>
@@ -17,6 +18,7 @@ pub view Heading() {
         <div><dt>"mergers"</dt><dd>{now.mergers_so_far}</dd></div>
       </dl>
     }
+    <Help/>
   </header>
 }
 

@@ -1,0 +1,35 @@
+import test_tabs { css, wait }
+import ../visits { foresee, jump_to, visit }
+
+with test_tabs
+
+test "the keys step through the knots from the largest, and run the clock" {
+  set_time_limit(12m)
+  sizes = foresee(40).1.knots.map(knot => knot.size).sorted().reversed()
+  tab = visit()
+  tab.press("k")
+  jump_to(tab, 40)
+  for size in sizes[..2] {
+    tab.press("k")
+    wait(500ms)
+    expect tab.texts(css(".knot p"))[0].starts_with("{size} specks")
+  }
+
+  tab.press("escape")
+  expect tab.count(css(".knot")) == 0
+  tab.press("p")
+  expect tab.is_visible("Pause")
+  tab.press("b")
+  wait(1s)
+  expect tab.value("Time") == "0"
+}
+
+test "the help can start the tour, and then gets out of the way" {
+  set_time_limit(12m)
+  tab = visit()
+  tab.click("About this exhibit")
+  expect tab.is_visible("Choose the next largest knot")
+  tab.click("Watch the tour")
+  expect tab.is_visible("Touch anywhere to take over")
+  expect not tab.is_visible("Choose the next largest knot")
+}
