@@ -59,6 +59,7 @@ main > footer {
   border-radius: 1rem;
   background: #0a0b1ce6;
 }
+dialog p { color: #e4e0f4; }
 .touring { margin: 0; padding-inline: 1.2rem; color: #ffd59e; }
 .apology { margin: auto; padding: 1rem 1.5rem; }
 
@@ -96,4 +97,5 @@ main > footer {
   .timeline { flex-wrap: wrap; }
   .timeline input { order: 1; flex-basis: 90%; }
   .age { flex: 1; width: 0; font-size: 0.8rem; }
+  .age small { display: none; }
 }

@@ -1,4 +1,4 @@
-// The page: it finds a GPU, and on each frame it moves the clock and draws the universe.
+// The page: it finds a GPU, and on each frame it moves the clock and the camera, and draws.
 import browser
 import gpu
 import graphics
@@ -56,7 +56,12 @@ task animate {
 }
 
 view Page() {
-  <main class="dark" on.pointerdown={tour.give_way()} on.wheel={tour.give_way()} on.keydown={help.press_key(event)}>
+  <main
+    class="dark"
+    on.pointerdown={tour.give_way()}
+    on.wheel={tour.give_way()}
+    on.keydown={help.press_key(event)}
+  >
     <Sky/>
     <Heading/>
     if @has_gpu == false {

@@ -1,6 +1,7 @@
+// Tests of the page as a whole. Those of a single feature are beside it, in state/ and views/.
 import shading { Vec2, direction }
 import test_tabs { BrowserTab, css, open_tab, wait }
-import ./visits { brightness, color, foresee, jump_to, look, pixel_of, visit }
+import ./visits { brightness, color, foresee, jump_to, look, pixel_of, tap, visit }
 
 with test_tabs
 
@@ -91,4 +92,89 @@ test "knots are counted and ringed where they are, and a merger sends out a ripp
   tab.click("Start the clock")
   look(tab)
   expect shows_circle(tab, merged.center, ripple_radius, 72)
+}
+
+test "specks sparkle in the mist, which carries on more dimly past its edge" {
+  set_time_limit(12m)
+  tab = visit()
+  look(tab)
+  row = List.filled_by(200, k => brightness(tab, 130 + k, 200))
+  expect List.filled_by(198, k => row[k + 1] - max(row[k], row[k + 2])).count(glint => glint > 8)
+    >= 5
+
+  // The top edge is at 155 pixels.
+  along = [150, 160].map(y => List.filled_by(30, k => brightness(tab, 200 + 20 * k, y)).sum())
+  expect along[1] * 4 / 10 < along[0] < along[1] * 8 / 10
+}
+
+test "a thumb presses ripples around where it lands" {
+  set_time_limit(12m)
+  tab = visit()
+  look(tab)
+  before = List.filled_by(40, k => brightness(tab, 160 + 3 * k, 300))
+  tab.click("Thumb")
+  tap(tab, (220, 300))
+  look(tab)
+  changes = List.filled_by(40, k => brightness(tab, 160 + 3 * k, 300) - before[k])
+  for side in [changes[..14], changes[26..]] {
+    expect side.any(change => change > 20) and side.any(change => change < -20)
+  }
+}
+
+test "touching a knot stops the clock and tints it, and touching a void lets it go" {
+  set_time_limit(12m)
+  knot = foresee(25).1.knots.max_by(it => it.size) else panic("no knots")
+  tab = visit()
+  jump_to(tab, 24)
+  tab.click("Start the clock")
+  wait(250ms)
+  tap(tab, pixel_of(knot.center, 25))
+  wait(3s)
+  look(tab)
+  expect tab.value("Time") == "25" and has_mint_near_middle(tab)
+
+  tap(tab, (500, 350))
+  wait(1s)
+  expect tab.count(css(".knot")) == 1
+
+  // There are no knots yet at the fifth tick.
+  jump_to(tab, 5)
+  tap(tab, (500, 350))
+  look(tab)
+  expect tab.count(css(".knot")) == 0 and not has_mint_near_middle(tab)
+}
+
+fn has_mint_near_middle(tab: BrowserTab) -> Bool {
+  List
+    .filled_by(100, k => color(tab, 485 + k % 10 * 3, 335 + k / 10 * 3))
+    .any(seen => seen.g > seen.r + 60 and seen.g > seen.b)
+}
+
+test "the controls fit a phone" {
+  set_time_limit(12m)
+  tab = visit(390, 800)
+  for box in tab.bounding_boxes(css("button, input")) {
+    expect box.x >= 0.0 and box.x + box.width <= 390.0 and box.y + box.height <= 800.0
+  }
+
+  expect not tab.overflows_horizontally(css(".age"))
+}
+
+test "matter moves smoothly between ticks" {
+  set_time_limit(12m)
+  tab = visit()
+  jump_to(tab, 24)
+  tab.set_frame_rate(8)
+  tab.click("Start the clock")
+  wait(500ms)
+  tab.set_gpu_drawing(true)
+  rows = List.filled_by(3, _ => {
+    wait(125ms)
+    List.filled_by(100, k => brightness(tab, 450 + k, 350))
+  })
+
+  // The two halves of a tick change the picture about equally.
+  changes =
+    [0, 1].map(half => List.filled_by(100, k => (rows[half + 1][k] - rows[half][k]).abs()).sum())
+  expect changes[0] < 2 * changes[1] and changes[1] < 2 * changes[0]
 }

@@ -40,7 +40,7 @@ pub fn Highlight.draw_patch(self, edit pass: RenderPass, lens: Lens, youth: F32,
     place = lens.place_at(pixel.uv)
     seen = patch.sample(place / space_size)
     rim = smoothstep(0.16, 0, (seen.a - 0.45).abs())
-    ghost = smoothstep(0.24, 0.1, (place.map(fract) - 0.5).length()) * (1 - youth)
+    ghost = smoothstep(0.24, 0.1, (place.map(fract) - 0.5).length()) * (1 - youth.pow(0.08))
     inside = smoothstep(0.4, 0.55, seen.a) * (0.022 + ghost * 0.42)
     (seen.rgb() / max(seen.a, 0.01)).with_alpha((inside + rim * 0.22) * strength)
   })

@@ -11,6 +11,13 @@ pub data Lens { center: Vec2, size: Vec2 }
 // The shortest offset that leads to the same place as this one.
 pub fn shortest(offset: Vec2) -> Vec2 { offset - (offset / space_size).map(round) * space_size }
 
+// Part of the way from one place to another, through an edge if that's shorter.
+pub fn between(from: Vec2, to: Vec2, progress: F32) -> Vec2 {
+  from + shortest(to - from) * progress
+}
+
+expect between(vec2(511, 1), vec2(3, 253), 0.25) == vec2(512, 0)
+
 pub fn Lens.offset_of(self, place: Vec2) -> Vec2 { shortest(place - @center) }
 
 pub fn Lens.camera(self) -> Camera2d { Camera2d { top_left: @size * -0.5, size: @size } }

@@ -8,7 +8,7 @@ import ../rules/matter { speck_count }
 import ../state/tracing { Choice, Trace }
 import ./glow { Densities }
 import ./highlight { Highlight }
-import ./lens { Lens, shortest }
+import ./lens { Lens, between }
 import ./rings { Ring }
 import ./specks
 
@@ -103,7 +103,7 @@ fn Painter.place_specks(edit self, scene: Scene) {
 
   (lens, progress) = (scene.lens, F32(scene.time - scene.time.floor()))
   @offsets.each((speck, edit offset) => {
-    from = unpack(@earlier.items()[speck])
-    offset = lens.offset_of(from + shortest(unpack(@later.items()[speck]) - from) * progress)
+    (from, to) = (unpack(@earlier.items()[speck]), unpack(@later.items()[speck]))
+    offset = lens.offset_of(between(from, to, progress))
   })
 }

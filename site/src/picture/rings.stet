@@ -3,7 +3,7 @@ import gpu
 import graphics { RenderPass }
 import shading { Quad, Rgba, Vec2, rgb, smoothstep }
 import ../history/knots { Knot }
-import ./lens { Lens, shortest }
+import ./lens { Lens, between }
 
 const knot_color = rgb(1, 0.75, 0.45)
 const guide_color = rgb(0.45, 1, 0.8)
@@ -22,7 +22,7 @@ pub fn around_knots(earlier: [Knot], later: [Knot], progress: F32) -> List<Ring>
     to = try by_id.get(from.id)
     size = shading.mix(F32(from.size), F32(to.size), progress)
     Ring {
-      center: from.center + shortest(to.center - from.center) * progress,
+      center: between(from.center, to.center, progress),
       radius: radius_for(size),
       color: knot_color.with_alpha(0.012 + 0.3 * smoothstep(120, 800, size)),
     }
