@@ -105,6 +105,9 @@ test "specks sparkle in the mist, which carries on more dimly past its edge" {
   // The top edge is at 155 pixels.
   along = [150, 160].map(y => List.filled_by(30, k => brightness(tab, 200 + 20 * k, y)).sum())
   expect along[1] * 4 / 10 < along[0] < along[1] * 8 / 10
+
+  // There is no dark seam where the copies meet.
+  expect List.filled_by(150, k => brightness(tab, 125 + 5 * k, 155)).all(seen => seen > 125)
 }
 
 test "a thumb presses ripples around where it lands" {
@@ -164,13 +167,16 @@ test "matter moves smoothly between ticks" {
   set_time_limit(12m)
   tab = visit()
   jump_to(tab, 24)
+
+  // Close up, the matter's own motion is far greater than the swelling of space.
+  for _ in 0..20 { tab.scroll_by(css("canvas"), 0.0, -100.0) }
   tab.set_frame_rate(8)
   tab.click("Start the clock")
   wait(500ms)
   tab.set_gpu_drawing(true)
   rows = List.filled_by(3, _ => {
     wait(125ms)
-    List.filled_by(100, k => brightness(tab, 450 + k, 350))
+    List.filled_by(100, k => brightness(tab, 455 + k % 10 * 10, 305 + k / 10 * 10))
   })
 
   // The two halves of a tick change the picture about equally.
