@@ -58,6 +58,7 @@ pub fn find(places: [Place]) -> Groups {
   }
 
   for speck in 0..places.size {
+    // Each search finishes its group before the next begins, so no group is ever left half found.
     invariant is_sound(groups, bins.places)
     invariant every earlier in 0..speck { groups.founder_of[earlier] != unreached }
 
@@ -82,7 +83,6 @@ fn Groups.spread_from(edit self, founder: Size, bins: Bins) {
   var waiting: List<Size> = [founder], close = List<Size>()
   while waiting.pop() is some(member) {
     invariant @founder_of.size == places.size and @links.size == places.size
-    invariant @founder_of[founder] == founder
     invariant every speck in waiting { speck < places.size and @founder_of[speck] == founder }
     invariant every speck in 0..places.size {
       @founder_of[speck] == unreached

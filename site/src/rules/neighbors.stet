@@ -11,6 +11,9 @@ const bins_down = height / bin_size
 const nobody = -1
 
 pub fn are_close(a: Place, b: Place) -> Bool {
+  spec step = a.step_to(b)
+  claim result == (step.x * step.x + step.y * step.y <= linking_length * linking_length)
+
   (across, down) = (gap(a.x, b.x, width), gap(a.y, b.y, height))
   across <= linking_length
     and down <= linking_length
