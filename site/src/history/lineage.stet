@@ -26,14 +26,9 @@ pub fn Lineage.follow(edit self, clusters: Clusters) {
   @ids = []
   for cluster, id in inherited {
     // Knots that only brushed past each other get their ids back, and that's no longer a merger.
-    regained = if origins[cluster] is some(origin)
-        and not inherited.has(origin)
-        and not @ids.has(origin) {
-      origins[cluster]
-    } else {
-      none
-    }
-
+    origin = origins[cluster]
+    is_free = origin is some(former) and not inherited.has(former) and not @ids.has(former)
+    regained = if is_free { origin } else { none }
     @ids.push(id else regained else @new_knot(clusters, cluster))
   }
 

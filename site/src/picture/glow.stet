@@ -36,12 +36,14 @@ fn blurred(edit frame: Frame, source: Texture, lens: Lens, stride: F32) -> Textu
 }
 
 fn smear(source: Texture, level: F32, uv: Vec2, stride: Vec2) -> Rgb {
-  var sum = shading.black
+  var sum = shading.black, total_weight: F32 = 0
   for k in -5..=5 {
-    sum += source.sample(uv + stride * F32(k), mip_level: level).rgb() * exp(F32(k * k) / -6)
+    weight = exp(F32(k * k) / -6)
+    sum += source.sample(uv + stride * F32(k), mip_level: level).rgb() * weight
+    total_weight += weight
   }
 
-  sum / 4.34
+  sum / total_weight
 }
 
 // What was drawn near an edge spills over it, and belongs on the opposite side. So this adds up the
