@@ -84,6 +84,7 @@ dialog p { color: #e4e0f4; }
 .knot > * { flex: none; margin: 0; }
 .knot header { display: flex; align-items: center; justify-content: space-between; }
 .knot h2 { margin: 0; font: 400 1.4rem Georgia, "Times New Roman", serif; color: #5cf2d0; }
+.rivers polygon { fill: currentColor; stroke: currentColor; stroke-linejoin: round; }
 .knot small { color: #b9b3d4; }
 
 @media (max-width: 40rem) {

@@ -7,11 +7,13 @@ const quorum = fewest_members / 2
 
 // `ids` has the id of each of the `latest` clusters. `first_knot` has the knot that each speck
 // first joined, and `merged_into` says which knot swallowed each one that has merged.
+// `broke_from` has the parent of each knot that began as a piece of another.
 pub type Lineage {
   latest: Clusters? = none,
   pub readonly ids: List<Int> = [],
   first_knot: List<Int>,
   pub readonly merged_into: Map<Int, Int> = Map(),
+  broke_from: Map<Int, Int> = Map(),
   next_id: Int = 0,
 }
 
@@ -29,7 +31,7 @@ pub fn Lineage.follow(edit self, clusters: Clusters) {
     origin = origins[cluster]
     is_free = origin is some(former) and not inherited.has(former) and not @ids.has(former)
     regained = if is_free { origin } else { none }
-    @ids.push(id else regained else @new_knot(clusters, cluster))
+    @ids.push(id else regained else @new_knot(clusters, cluster, origin))
   }
 
   for id in @ids { _ = @merged_into.swap_remove(id) }
@@ -41,7 +43,8 @@ pub fn Lineage.follow(edit self, clusters: Clusters) {
 }
 
 // Each knot passes its id to the cluster that got most of its specks. Where several meet, the
-// largest passes its id on, and the rest have merged into it.
+// largest passes its id on, and the rest have merged into it, unless they're its own pieces falling
+// back.
 fn Lineage.inherited_ids(edit self, clusters: Clusters) -> List<Int?> {
   var inherited: List<Int?> = List.filled(clusters.count, none)
   before = @latest.take() else return inherited
@@ -50,6 +53,7 @@ fn Lineage.inherited_ids(edit self, clusters: Clusters) -> List<Int?> {
   for parent in List.filled_by(before.count, k => k).sorted_by(k => -sizes[k]) {
     heir = heirs[parent] else continue
     match inherited[heir] {
+      some(larger) if @broke_from.get(@ids[parent]) == larger => {}
       some(larger) => @merged_into[@ids[parent]] = larger
       none => inherited[heir] = @ids[parent]
     }
@@ -58,7 +62,8 @@ fn Lineage.inherited_ids(edit self, clusters: Clusters) -> List<Int?> {
   inherited
 }
 
-fn Lineage.new_knot(edit self, clusters: Clusters, cluster: Int) -> Int {
+fn Lineage.new_knot(edit self, clusters: Clusters, cluster: Int, origin: Int?) -> Int {
+  if origin is some(parent) { @broke_from[@next_id] = parent }
   for speck, own in clusters.cluster_of {
     if own == cluster { @first_knot[speck] = @next_id }
   }

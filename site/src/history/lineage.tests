@@ -51,3 +51,13 @@ test "a piece that breaks off is a new knot" {
   lineage.follow(clusters_of([(100, 170), (200, 270), (270, 400)]))
   expect lineage.ids == [0, 2, 1]
 }
+
+test "a piece that falls back into its own knot isn't a merger, but one that joins another is" {
+  var returning = apart()
+  returning.follow(clusters_of([(100, 170), (200, 260), (270, 400)]))
+  var leaving = copy returning
+  returning.follow(clusters_of([(100, 170), (200, 400)]))
+  expect returning.ids == [0, 1] and returning.merged_into.is_empty()
+  leaving.follow(clusters_of([(100, 260), (270, 400)]))
+  expect leaving.ids == [0, 1] and leaving.merged_into.get(2) == 0
+}

@@ -28,7 +28,7 @@ pub view Rivers(branches: [Branch], now: Int) {
       joined_lane = branches.find_where(other => other.id == branch.joins) else lane
       <polygon
         points={@layout.banks(branch, lane, joined_lane)}
-        fill="rgb({hex >> 16} {(hex >> 8) & 255} {hex & 255})"
+        style.color="rgb({hex >> 16} {(hex >> 8) & 255} {hex & 255})"
       />
     }
     <line x1={@layout.x_of(now)} x2={@layout.x_of(now)} y1="0" y2={@height} stroke="white"/>
