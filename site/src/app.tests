@@ -72,26 +72,32 @@ fn shows_circle(tab: BrowserTab, center: Vec2, radius: F32, tick: Int) -> Bool {
 
 test "knots are counted and ringed where they are, and a merger sends out a ripple" {
   set_time_limit(12m)
-  (_, snapshot) = foresee(70)
+  var tick = 70
+  var (history, snapshot) = foresee(tick)
+  while not snapshot.knots.any(knot => knot.has_just_merged) {
+    snapshot = history.advance()
+    tick += 1
+  }
+
   tab = visit()
-  jump_to(tab, 70)
+  jump_to(tab, tick)
   look(tab)
   expect snapshot.knots.size > 100 and snapshot.mergers_so_far > 10
   expect tab.texts(css(".census dd"))
     == ["131,072", "{snapshot.knots.size}", "{snapshot.mergers_so_far}"]
 
   largest = snapshot.knots.max_by(knot => knot.size) else panic("no knots")
-  (x, y) = pixel_of(largest.center, 70)
+  (x, y) = pixel_of(largest.center, tick)
   expect brightness(tab, x, y) > 600
-  expect shows_circle(tab, largest.center, 1.5 + F32(largest.size).sqrt() * 0.2, 70)
+  expect shows_circle(tab, largest.center, 1.5 + F32(largest.size).sqrt() * 0.2, tick)
 
   // Two ticks on, a ripple is 1.94 times as wide as the knot's ring.
   merged = snapshot.knots.first_where(knot => knot.has_just_merged) else panic("no mergers")
   ripple_radius = (1.5 + F32(merged.size).sqrt() * 0.2) * 1.94
-  expect not shows_circle(tab, merged.center, ripple_radius, 70)
+  expect not shows_circle(tab, merged.center, ripple_radius, tick)
   tab.click("Start the clock")
   look(tab)
-  expect shows_circle(tab, merged.center, ripple_radius, 72)
+  expect shows_circle(tab, merged.center, ripple_radius, tick + 2)
 }
 
 test "specks sparkle in the mist, which carries on more dimly past its edge" {
