@@ -66,16 +66,17 @@ fn History.record(edit self) -> Snapshot {
 
   places = @universe.matter.places
   clusters = Clusters(groups.find(places).founder_of)
-  merged_before = copy @lineage.merged_into
+  merged_before = @lineage.merged_into()
   @lineage.follow(clusters)
+  merged_into = @lineage.merged_into()
 
-  swallowers = @lineage.merged_into.filter((id, _) => not merged_before.has(id)).values()
+  swallowers = merged_into.filter((id, _) => not merged_before.has(id)).values()
   var knots = List<Knot>()
   for cluster, members in clusters.members() {
     id = @lineage.ids[cluster]
     knots.push(Knot(id, members.map(speck => places[speck]), swallowers.has(id)))
   }
 
-  @records.push(Record { clusters, knots, merged_into: @lineage.merged_into })
-  Snapshot { places: places.map(pack), knots, mergers_so_far: @lineage.merged_into.size }
+  @records.push(Record { clusters, knots, merged_into })
+  Snapshot { places: places.map(pack), knots, mergers_so_far: merged_into.size }
 }

@@ -14,34 +14,34 @@ fn apart() -> Lineage {
 test "a knot keeps its id as it grows, though a newcomer takes its number" {
   var lineage = apart()
   lineage.follow(clusters_of([(0, 70), (90, 180), (210, 450)]))
-  expect lineage.ids == [2, 0, 1] and lineage.merged_into.is_empty()
+  expect lineage.ids == [2, 0, 1] and lineage.merged_into().is_empty()
 }
 
 test "when two knots meet, the smaller merges into the larger" {
   var lineage = apart()
   lineage.follow(clusters_of([(100, 400)]))
   expect lineage.ids == [1]
-  expect lineage.merged_into.size == 1 and lineage.merged_into.get(0) == 1
+  expect lineage.merged_into().size == 1 and lineage.merged_into().get(0) == 1
 }
 
 test "of two equal knots, just one survives a merger" {
   var lineage = Lineage(600)
   lineage.follow(clusters_of([(0, 100), (100, 200)]))
   lineage.follow(clusters_of([(0, 200)]))
-  expect lineage.ids == [0] and lineage.merged_into.keys() == [1]
+  expect lineage.ids == [0] and lineage.merged_into().keys() == [1]
 }
 
 test "knots that part again haven't merged" {
   var lineage = apart()
   lineage.follow(clusters_of([(100, 400)]))
   lineage.follow(clusters_of([(100, 175), (200, 400)]))
-  expect lineage.ids == [0, 1] and lineage.merged_into.is_empty()
+  expect lineage.ids == [0, 1] and lineage.merged_into().is_empty()
 }
 
 test "a knot that dissolves hasn't merged, and is itself again if it re-forms" {
   var lineage = apart()
   lineage.follow(clusters_of([]))
-  expect lineage.ids == [] and lineage.merged_into.is_empty()
+  expect lineage.ids == [] and lineage.merged_into().is_empty()
   lineage.follow(clusters_of([(200, 400)]))
   expect lineage.ids == [1]
 }
@@ -57,7 +57,45 @@ test "a piece that falls back into its own knot isn't a merger, but one that joi
   returning.follow(clusters_of([(100, 170), (200, 260), (270, 400)]))
   var leaving = copy returning
   returning.follow(clusters_of([(100, 170), (200, 400)]))
-  expect returning.ids == [0, 1] and returning.merged_into.is_empty()
+  expect returning.ids == [0, 1] and returning.merged_into().is_empty()
   leaving.follow(clusters_of([(100, 260), (270, 400)]))
-  expect leaving.ids == [0, 1] and leaving.merged_into.get(2) == 0
+  expect leaving.ids == [0, 1] and leaving.merged_into().get(2) == 0
+}
+
+test "knots that part again keep their own ids, though the smaller has more of the specks by then" {
+  var lineage = Lineage(600)
+  lineage.follow(clusters_of([(200, 260), (300, 370)]))
+  lineage.follow(clusters_of([(100, 370)]))
+  lineage.follow(clusters_of([(100, 260), (300, 370)]))
+  expect lineage.ids == [0, 1] and lineage.merged_into().is_empty()
+}
+
+test "a knot that merged into a piece goes with it, when that falls back and when it leaves again" {
+  var lineage = apart()
+  lineage.follow(clusters_of([(100, 170), (200, 280), (280, 400)]))
+  lineage.follow(clusters_of([(100, 280), (280, 400)]))
+  expect lineage.merged_into() == Map.of_pairs([(0, 2)])
+  lineage.follow(clusters_of([(100, 280), (280, 600)]))
+  lineage.follow(clusters_of([(100, 600)]))
+  expect lineage.ids == [1] and lineage.merged_into() == Map.of_pairs([(0, 1)])
+  lineage.follow(clusters_of([(100, 280), (280, 600)]))
+  expect lineage.ids == [2, 1] and lineage.merged_into() == Map.of_pairs([(0, 2)])
+}
+
+test "a piece that falls back isn't a merger, even if it has outgrown its knot" {
+  var lineage = apart()
+  lineage.follow(clusters_of([(200, 330), (330, 400)]))
+  lineage.follow(clusters_of([(200, 330), (330, 600)]))
+  lineage.follow(clusters_of([(200, 600)]))
+  expect lineage.merged_into().is_empty()
+}
+
+test "a piece that breaks off a merged knot and falls back changes nothing" {
+  var lineage = Lineage(600)
+  lineage.follow(clusters_of([(0, 200), (300, 600)]))
+  lineage.follow(clusters_of([(0, 600)]))
+  lineage.follow(clusters_of([(0, 50), (50, 600)]))
+  expect lineage.ids == [2, 1] and lineage.merged_into() == Map.of_pairs([(0, 1)])
+  lineage.follow(clusters_of([(0, 600)]))
+  expect lineage.ids == [1] and lineage.merged_into() == Map.of_pairs([(0, 1)])
 }
