@@ -8,6 +8,8 @@ pub data Knot { id: Int, size: Int, center: Vec2, radius: F32, has_just_merged: 
 
 // A knot may lie across an edge, so its specks are measured from one of their own.
 pub fn Knot.new(id: Int, places: [Place], has_just_merged: Bool) -> Knot {
+  claim result.id == id and result.size == places.size and result.has_just_merged == has_just_merged
+
   origin = places[0]
   offsets = places.map(place => in_cells(origin.step_to(place).x, origin.step_to(place).y))
   var middle: Vec2 = Vec2.zero()

@@ -11,7 +11,11 @@ const grains_per_cell = units_per_cell / grain
 // `places` has each speck's place, packed. `knots` is in the order of the clusters' numbers.
 pub data Snapshot { places: List<u32>, knots: List<Knot>, mergers_so_far: Int }
 
-pub fn pack(place: Place) -> u32 { (u32(place.y / grain) << 16) | u32(place.x / grain) }
+pub fn pack(place: Place) -> u32 {
+  claim result % 65_536 == place.x / 256 and result / 65_536 == place.y / 256
+
+  (u32(place.y / grain) << 16) | u32(place.x / grain)
+}
 
 // The place in cells.
 pub fn unpack(packed: u32) -> Vec2 {

@@ -73,10 +73,23 @@ fn number_large_groups(sizes: [Int]) -> (List<i16>, Size) {
   (numbers, count)
 }
 
+// The specks of one cluster, in order.
+pub spec fn specks_in(cluster_of: [i16], cluster: Int) -> [Int] {
+  range_list(0, cluster_of.size).filter(speck => cluster_of[speck] == cluster)
+}
+
 // Lists the specks of each cluster.
 pub fn Clusters.members(self) -> List<List<Size>> {
+  claim result.size == @count
+  claim every cluster in 0..@count { result[cluster] == specks_in(@cluster_of, cluster) }
+
   var members = List.filled(@count, List<Size>())
   for speck, cluster in @cluster_of {
+    invariant members.size == @count
+    invariant every k in 0..@count {
+      members[k] == range_list(0, speck).filter(earlier => @cluster_of[earlier] == k)
+    }
+
     if cluster != loose { members[cluster].push(speck) }
   }
 
