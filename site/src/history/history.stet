@@ -28,6 +28,7 @@ pub unique type History {
     has_clusters_of(@records[tick].clusters, @pasts[tick])
       and has_knots_of(@records[tick], @pasts[tick].places)
   }
+  claim every record in @records { tells_knots_apart(record) }
 
 // The clusters are just the large groups of close neighbors.
 spec fn has_clusters_of(clusters: Clusters, past: Past) -> Bool {
@@ -60,6 +61,14 @@ spec fn has_knots_of(record: Record, places: [Place]) -> Bool {
 
 spec fn is_measured_from(knot: Knot, places: [Place]) -> Bool {
   knot.size == places.size and identical(knot, Knot(knot.id, places, knot.has_just_merged))
+}
+
+// No two knots have the same id, and none is also counted as having merged into another.
+spec fn tells_knots_apart(record: Record) -> Bool {
+  every later in 0..record.knots.size {
+    not record.merged_into.has(record.knots[later].id)
+      and every earlier in 0..later { record.knots[earlier].id != record.knots[later].id }
+  }
 }
 
 // The snapshot is of the universe as it is now, and so is the latest record.
@@ -99,9 +108,20 @@ export fn History.advance(edit self) -> Snapshot {
   claim result.places.size == speck_count
   claim @is_shown_by(result) and @adds_a_tick_to(old self)
   claim @universe.tick == old @universe.tick + 1
+  claim @ripples_match(result)
 
   @universe.advance()
   @record()
+}
+
+// A knot ripples just when it's credited with a merger that wasn't counted a tick ago.
+spec fn History.ripples_match(self, snapshot: Snapshot) -> Bool {
+  now = @records.size - 1
+  now < 1 or every knot in snapshot.knots {
+    knot.has_just_merged == any id, into in @records[now].merged_into {
+      into == knot.id and not @records[now - 1].merged_into.has(id)
+    }
+  }
 }
 
 // The earlier ticks are left as they were.
@@ -155,12 +175,12 @@ export fn History.origins(self, tick: Size, cluster: Size) -> Origins {
 fn History.record(edit self) -> Snapshot {
   claim result.places.size == speck_count
   claim @is_shown_by(result) and @adds_a_tick_to(old self)
-  claim identical(@universe, old @universe)
+  claim @ripples_match(result) and identical(@universe, old @universe)
 
   places = @universe.matter.places
   found = groups.find(places)
   clusters = Clusters(found.founder_of)
-  merged_before = @lineage.merged_into()
+  merged_before = @records.last()?.merged_into else Map()
   @lineage.follow(clusters)
   merged_into = @lineage.merged_into()
 

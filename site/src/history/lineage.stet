@@ -6,8 +6,8 @@ import ../rules/clusters { Clusters, fewest_members, loose }
 const quorum = fewest_members / 2
 
 // A knot has gone `into` another, and is still there. That's a merger, unless one of the two was a
-// piece of the other, and `is_return`ing.
-data Meeting { into: Int, is_return: Bool }
+// piece of the other, and `is_return`ing. Meetings are numbered in the order that they happened.
+data Meeting { into: Int, is_return: Bool, number: Int }
 
 // A knot that carries on into the next tick: its specks, and the cluster that they've gone to.
 data Parent { id: Int, members: List<Size>, heir: Int }
@@ -24,7 +24,22 @@ pub type Lineage {
   cores: Map<Int, List<Size>> = Map(),
   broke_from: Map<Int, Int> = Map(),
   next_id: Int = 0,
+  meetings_so_far: Int = 0,
 }
+  // No two knots have the same id, and a knot that's there to be seen hasn't gone into another.
+  claim every later in 0..@ids.size {
+    every earlier in 0..later { @ids[earlier] != @ids[later] }
+  }
+  claim every id in @ids { id < @next_id and not @meetings.has(id) }
+  // A knot only goes into one that lasts longer, so none is its own ancestor.
+  claim every _, meeting in @meetings {
+    meeting.number < @meetings_so_far
+      and if @meetings.get(meeting.into) is some(next) { meeting.number < next.number }
+  }
+  // A new id has never been used.
+  claim every id, meeting in @meetings { id < @next_id and meeting.into < @next_id }
+  claim every id, _ in @cores { id < @next_id }
+  claim every id in @first_knot { id < @next_id }
 
 pub fn Lineage.new(speck_count: Size) -> Lineage {
   Lineage { first_knot: List.filled(speck_count, loose) }
@@ -33,11 +48,21 @@ pub fn Lineage.new(speck_count: Size) -> Lineage {
 // Says which knot swallowed each one that has merged. What a piece swallowed counts as its knot's
 // once the piece has fallen back.
 pub fn Lineage.merged_into(self) -> Map<Int, Int> {
+  claim terminates
+  claim every id in @ids { not result.has(id) }
+  claim every id, into in result { into != id }
+
   var mergers = Map<Int, Int>()
   for id, meeting in @meetings {
     if meeting.is_return { continue }
     var into = meeting.into
-    while @meetings.get(into) is some(next) and next.is_return { into = next.into }
+    while @meetings.get(into) is some(next) and next.is_return {
+      invariant if @meetings.get(into) is some(later) { meeting.number < later.number }
+      decreases @meetings_so_far - (@meetings.get(into)?.number else @meetings_so_far)
+
+      into = next.into
+    }
+
     mergers[id] = into
   }
 
@@ -46,11 +71,22 @@ pub fn Lineage.merged_into(self) -> Map<Int, Int> {
 
 // Takes in the next tick's clusters.
 pub fn Lineage.follow(edit self, clusters: Clusters) {
-  inherited = @inherited_ids(clusters)
+  claim terminates
+  claim @ids.size == clusters.count
+
+  parents = @parents(clusters)
   (@ids, @members) = ([], clusters.members())
+  inherited = @inherited_ids(parents, clusters.count)
   for cluster, id in inherited {
+    invariant @ids.size == cluster
+    invariant every k in cluster..inherited.size {
+      if inherited[k] is some(later) {
+        later < @next_id and not @meetings.has(later) and not @ids.has(later)
+      }
+    }
+
     // A knot that dissolved gets its id back if it forms again.
-    origin = commonest(@members[cluster], speck => @first_knot[speck]).map(knot => @holder_of(knot))
+    origin = @origin_of(@members[cluster])
     is_free = origin is some(former) and not inherited.has(former) and not @ids.has(former)
     regained = if is_free { origin } else { none }
     @ids.push(id else regained else @new_knot(cluster, origin))
@@ -66,15 +102,34 @@ pub fn Lineage.follow(edit self, clusters: Clusters) {
 
 // Each knot passes its id to its heir. Where several meet, the largest passes its id on, and the
 // rest go into it.
-fn Lineage.inherited_ids(edit self, clusters: Clusters) -> List<Int?> {
-  parents = @parents(clusters)
+fn Lineage.inherited_ids(edit self, take parents: List<Parent>, count: Size) -> List<Int?> {
+  proved require @ids.is_empty() and @are_known_and_distinct(parents)
+  claim @ids.is_empty() and result.size == count
+  claim every heir in result {
+    if heir is some(id) { id < @next_id and not @meetings.has(id) }
+  }
+
+  claim every a in 0..count {
+    every b in 0..a { result[a] is none or result[a] != result[b] }
+  }
 
   // Knots that have parted only brushed past each other.
   heirs = Map.of(parents, parent => (parent.id, parent.heir))
   @meetings.retain((id, meeting) => not heirs.has(id) or heirs.get(id) == heirs.get(meeting.into))
 
-  var largest: List<Parent?> = List.filled(clusters.count, none)
-  for parent in parents.sorted_by(it => -it.members.size) {
+  var largest: List<Parent?> = List.filled(count, none)
+  by_size = parents.sorted_by(it => -it.members.size)
+  prove @are_known_and_distinct(by_size)
+  for done, parent in by_size {
+    invariant @ids.is_empty() and @next_id == old @next_id and largest.size == count
+    invariant every heir in 0..count {
+      if largest[heir] is some(kept) {
+        kept.heir == heir
+          and not @meetings.has(kept.id)
+          and any k in 0..done { identical(by_size[k], kept) }
+      }
+    }
+
     if @meetings.has(parent.id) { continue }
     match largest[parent.heir] {
       some(larger) => @meet(parent, larger)
@@ -87,14 +142,22 @@ fn Lineage.inherited_ids(edit self, clusters: Clusters) -> List<Int?> {
 
 // A knot's heir is the cluster that got most of its core, or failing that, most of its specks.
 fn Lineage.parents(self, clusters: Clusters) -> List<Parent> {
+  claim @are_known_and_distinct(result)
+
   var parents = List<Parent>()
   for cluster, id in @ids {
+    invariant @are_known_and_distinct(parents)
+    invariant every parent in parents { @ids[..cluster].has(parent.id) }
+
     by_core = if @cores.get(id) is some(core) { heir_of(core, clusters) } else { none }
     heir = by_core else heir_of(@members[cluster], clusters) else continue
     parents.push(Parent { id, members: @members[cluster], heir })
   }
 
   for id, core in @cores {
+    invariant @are_known_and_distinct(parents)
+    invariant every parent in parents { @ids.has(parent.id) or not _rest.has(parent.id) }
+
     if not @ids.has(id) and heir_of(core, clusters) is some(heir) {
       parents.push(Parent { id, members: core, heir })
     }
@@ -103,21 +166,47 @@ fn Lineage.parents(self, clusters: Clusters) -> List<Parent> {
   parents
 }
 
+spec fn Lineage.are_known_and_distinct(self, parents: [Parent]) -> Bool {
+  every later in 0..parents.size {
+    parents[later].id < @next_id
+      and every earlier in 0..later { parents[earlier].id != parents[later].id }
+  }
+}
+
 fn Lineage.meet(edit self, smaller: Parent, larger: Parent) {
+  proved require smaller.members.size <= larger.members.size
+  proved require @ids.is_empty() and smaller.id < @next_id and larger.id < @next_id
+  proved require smaller.id != larger.id and not @meetings.has(larger.id)
+  claim @ids.is_empty() and @next_id == old @next_id
+  claim every id: Int {
+    @meetings.has(id) == (id == smaller.id or (old @meetings).has(id))
+  }
+
   is_return = @broke_from.get(smaller.id) == larger.id or @broke_from.get(larger.id) == smaller.id
-  @meetings[smaller.id] = Meeting { into: larger.id, is_return }
+  @meetings[smaller.id] = Meeting { into: larger.id, is_return, number: @meetings_so_far }
+  @meetings_so_far += 1
   _ = @cores.get_or_insert(smaller.id, smaller.members)
   _ = @cores.get_or_insert(larger.id, larger.members)
 }
 
-// The knot that this one has ended up in, which may be itself.
-fn Lineage.holder_of(self, id: Int) -> Int {
-  var holder = id
-  while @meetings.get(holder) is some(meeting) { holder = meeting.into }
-  holder
+// The knot that most of these specks first joined, or the one that it has ended up in.
+fn Lineage.origin_of(self, specks: [Size]) -> Int? {
+  claim if result is some(id) { id < @next_id and not @meetings.has(id) }
+
+  var origin = try commonest(specks.map(speck => @first_knot[speck]))
+  while @meetings.get(origin) is some(meeting) {
+    decreases @meetings_so_far - (@meetings.get(origin)?.number else @meetings_so_far)
+
+    origin = meeting.into
+  }
+
+  origin
 }
 
 fn Lineage.new_knot(edit self, cluster: Int, origin: Int?) -> Int {
+  claim result == old @next_id and @next_id == result + 1
+  claim @ids == old @ids and identical(@meetings, old @meetings)
+
   if origin is some(parent) { @broke_from[@next_id] = parent }
   for speck in @members[cluster] { @first_knot[speck] = @next_id }
   @next_id += 1
@@ -125,13 +214,15 @@ fn Lineage.new_knot(edit self, cluster: Int, origin: Int?) -> Int {
 }
 
 fn heir_of(specks: [Size], clusters: Clusters) -> Int? {
-  commonest(specks, speck => clusters.cluster_of[speck])
+  commonest(specks.map(speck => Int(clusters.cluster_of[speck])))
 }
 
-// The label that most of these specks have, if a quorum of them agree.
-fn commonest(specks: [Size], label_of: fn(Size) -> Int) -> Int? {
+// The label that there's most of, if there's a quorum of it.
+fn commonest(labels: [Int]) -> Int? {
+  claim if result is some(label) { labels.has(label) }
+
   var votes = Map<Int, Int>()
-  for speck in specks { votes.get_or_insert(label_of(speck), 0) += 1 }
+  for label in labels { votes.get_or_insert(label, 0) += 1 }
   votes.retain((label, count) => label != loose and count >= quorum)
   votes.keys().max_by(label => votes[label])
 }
