@@ -1,8 +1,9 @@
 import shading { Vec2, vec2, vec3 }
-import test_tabs { BrowserTab, TestColor, wait }
+import test_tabs { BrowserTab, TestColor, css, wait }
 import ../rules/clusters { unlit }
 import ../history/snapshot { Snapshot, pack, unpack }
 import ../picture/highlight
+import ../picture/lens { shortest }
 import ../rules/matter { home }
 import ../rules/space { cell_at }
 import ../visits { color, foresee, jump_to, look, pixel_of, tap, visit }
@@ -71,4 +72,15 @@ test "touching a knot lights its specks and the patch that they came from, and n
 
 fn is_deserted(place: Vec2, snapshot: Snapshot) -> Bool {
   snapshot.places.all(packed => shortest(unpack(packed) - place).max_abs_component() > 0.75)
+}
+
+test "a knot can be touched in the copy of space that's past an edge" {
+  set_time_limit(12m)
+  knot = foresee(30).1.knots.first_where(it => it.center.x < 30 and 40 < it.center.y < 200)
+    else panic("no knot is near the left edge")
+  tab = visit()
+  jump_to(tab, 30)
+  tap(tab, pixel_of(knot.center + vec2(512, 0), 30))
+  wait(1s)
+  expect tab.texts(css(".knot p")).any(text => text.starts_with("{knot.size} specks"))
 }
