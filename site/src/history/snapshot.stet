@@ -23,3 +23,9 @@ pub fn unpack(packed: u32) -> Vec2 {
 }
 
 expect unpack(pack(Place { x: space.width - 256, y: 81_920 })) == vec2(511.9921875, 2.5)
+
+test "a place is unpacked to within a 128th of a cell of where it was" (place: Place) {
+  seen = unpack(pack(place))
+  expect 0.0 <= F64(place.x) / 32_768.0 - F64(seen.x) < 1.0 / 128.0
+  expect 0.0 <= F64(place.y) / 32_768.0 - F64(seen.y) < 1.0 / 128.0
+}
