@@ -1,6 +1,7 @@
 import shading { Vec2, vec2, vec3 }
 import test_tabs { BrowserTab, TestColor, css, wait }
 import ../rules/clusters { unlit }
+import ../history/knots { Knot }
 import ../history/snapshot { Snapshot, pack, unpack }
 import ../picture/highlight
 import ../picture/lens { shortest }
@@ -44,34 +45,53 @@ test "touching a knot lights its specks and the patch that they came from, and n
   look(tab)
   at_knot = color_near(tab, origins, origins.knot.center, 60)
   expect origins.branches.any(branch => shows_tint(at_knot, branch.tint, 0.9))
+  expect_ghosts(tab, origins, snapshot, specks_around(origins))
 
-  // A ghost marks where each member began. They're checked where no other light is in the way.
-  in_the_clear =
-    specks_around(origins).filter(speck => is_deserted(unpack(pack(home(speck))), snapshot))
+  tab.click("Back to the mist")
+  wait(2s)
+  look(tab)
+  expect specks_around(origins).count(speck => origins.lit[speck] != unlit) > 30
+  expect_lit_mist(tab, origins, specks_around(origins))
+}
+
+// A ghost marks where each member began. They're checked where no other light is in the way.
+fn expect_ghosts(tab: BrowserTab, origins: Origins, snapshot: Snapshot, specks: [Size]) {
+  is_clear = deserted_homes(snapshot)
+  in_the_clear = specks.filter(speck => is_clear[speck])
   expect 5 < in_the_clear.count(speck => origins.lit[speck] == unlit) < in_the_clear.size - 5
   for speck in in_the_clear {
-    seen = color_near(tab, origins, unpack(pack(home(speck))), 60)
+    seen = color_near(tab, origins, unpack(pack(home(speck))), origins.tick)
     if origins.lit[speck] == unlit {
       expect seen.r + seen.g < 150
     } else {
       expect shows_tint(seen, origins.lit[speck], 0.5)
     }
   }
+}
 
-  tab.click("Back to the mist")
-  wait(2s)
-  look(tab)
+// At the first tick, each of these specks has its own tint if it's a member, and none if it isn't.
+fn expect_lit_mist(tab: BrowserTab, origins: Origins, specks: [Size]) {
   (_, mist) = foresee(0)
-  expect specks_around(origins).count(speck => origins.lit[speck] != unlit) > 30
-  for speck in specks_around(origins) {
+  for speck in specks {
     seen = color_near(tab, origins, unpack(mist.places[speck]), 0)
     tint_seen = origins.branches.first_where(branch => shows_tint(seen, branch.tint, 0.85))?.tint
     expect (tint_seen else unlit) == origins.lit[speck]
   }
 }
 
-fn is_deserted(place: Vec2, snapshot: Snapshot) -> Bool {
-  snapshot.places.all(packed => shortest(unpack(packed) - place).max_abs_component() > 0.75)
+// For each speck, whether no speck is now within three quarters of a cell of where it began.
+fn deserted_homes(snapshot: Snapshot) -> List<Bool> {
+  var is_deserted = List.filled(snapshot.places.size, true)
+  for place in snapshot.places.map(unpack) {
+    for k in 0..9 {
+      speck = cell_at(place.x.to_int_clamped() + k % 3 - 1, place.y.to_int_clamped() + k / 3 - 1)
+      if shortest(place - unpack(pack(home(speck)))).max_abs_component() <= 0.75 {
+        is_deserted[speck] = false
+      }
+    }
+  }
+
+  is_deserted
 }
 
 test "a knot can be touched in the copy of space that's past an edge" {
@@ -82,5 +102,57 @@ test "a knot can be touched in the copy of space that's past an edge" {
   jump_to(tab, 30)
   tap(tab, pixel_of(knot.center + vec2(512, 0), 30))
   wait(1s)
-  expect tab.texts(css(".knot p")).any(text => text.starts_with("{knot.size} specks"))
+  expect_card_of(tab, knot)
+}
+
+test "a patch that lies across an edge is drawn whole" {
+  set_time_limit(12m)
+  (history, snapshot) = foresee(60)
+
+  // These are the specks that began just inside the top edge and the bottom one, if their ghosts
+  // would be in the clear.
+  is_clear = deserted_homes(snapshot)
+  sides = [0, 248].map(
+    row => List
+      .filled_by(8 * 512, k => cell_at(k % 512, row + k / 512))
+      .filter(speck => is_clear[speck])
+  )
+  origins = List
+      .filled_by(snapshot.knots.size, cluster => history.origins(60, cluster))
+      .first_where(it => sides.all(side => side.count(speck => it.lit[speck] != unlit) > 5))
+    else panic("no patch lies across the top edge")
+  tab = visit()
+  jump_to(tab, 60)
+  tap(tab, pixel_of(origins.knot.center, 60))
+  wait(4s)
+  look(tab)
+
+  for side in sides {
+    nearby =
+      side.filter(speck => shortest(unpack(pack(home(speck))) - origins.patch.center).length() < 12)
+    expect_ghosts(tab, origins, snapshot, nearby)
+  }
+}
+
+test "choosing a second knot without letting go lights its specks in place of the first's" {
+  set_time_limit(12m)
+  (history, snapshot) = foresee(30)
+  ranked = List.filled_by(snapshot.knots.size, k => k).sorted_by(k => -snapshot.knots[k].size)
+  second = history.origins(30, ranked[1])
+  tab = visit()
+  jump_to(tab, 30)
+  tab.press("k")
+  look(tab)
+  expect_card_of(tab, snapshot.knots[ranked[0]])
+  tab.press("k")
+  jump_to(tab, 0)
+  wait(1s)
+  look(tab)
+  expect_card_of(tab, second.knot)
+  expect specks_around(second).count(speck => second.lit[speck] != unlit) > 10
+  expect_lit_mist(tab, second, specks_around(second))
+}
+
+fn expect_card_of(tab: BrowserTab, knot: Knot) {
+  expect tab.texts(css(".knot p")).map(text => text.cut(' ').0.to_int()) == [knot.size]
 }
