@@ -14,6 +14,11 @@ const lead = 6
 pub var snapshots: List<Frozen<Snapshot>> = []
 pub var revision: Int? = none
 
+// A knot that's shown as this mist's is the one that was chosen from its snapshots.
+tested claim if tracing.shown is some(shown) and shown.choice.revision == @revision {
+  shown.origins.knot == @snapshots[shown.choice.tick].knots[shown.choice.cluster]
+}
+
 live last_tick_wanted =
   min((if clock.pace == :playing { clock.tick } else { clock.goal }) + lead, today)
 

@@ -49,6 +49,9 @@ pub fn let_go() {
 
 // An answer is dropped if the visitor has moved on while the worker was busy.
 pub fn answer(choice: Choice, take origins: Origins) {
+  claim if old @wanted != choice { @wanted == old @wanted and identical(@shown, old @shown) }
+  claim if old @wanted == choice { @wanted is none and @shown?.choice == choice }
+
   if @wanted != choice { return }
   camera.frame(origins.patch.center, origins.patch.radius * 4 + 40)
   (@wanted, @shown) = (none, Trace { choice, origins: Frozen.of(origins) })

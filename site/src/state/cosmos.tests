@@ -1,0 +1,79 @@
+// The visitor doesn't wait for the worker. These tests act while it's in the middle of a job.
+import test_tabs { BrowserTab, css, wait }
+import ../visits { foresee, jump_to, pixel_of, tap, visit }
+
+with test_tabs
+
+// A test's worker takes up a job at once, and finishes it 10 ms later.
+fn while_the_worker_is_busy(steps: fn()) {
+  wait(5ms)
+  steps()
+  wait(1s)
+}
+
+fn size_on_card(tab: BrowserTab) -> Int? { tab.texts(css(".knot p")).first()?.cut(' ').0.to_int() }
+
+test "an answer that comes after the visitor has let go, or has chosen again, isn't shown" {
+  set_time_limit(12m)
+  knots = foresee(25).1.knots
+  largest = knots.max_by(knot => knot.size) else panic("no knots")
+  other = knots.first_where(knot => knot.size < largest.size and 40 < knot.center.y < 200)
+    else panic("no second knot")
+  tab = visit()
+  jump_to(tab, 25)
+
+  // This shows that the steps below do come just before the answer.
+  tab.press("k")
+  wait(5ms)
+  expect size_on_card(tab) is none
+  wait(10ms)
+  expect size_on_card(tab) == largest.size
+  tab.press("escape")
+  wait(3s)
+
+  tab.press("k")
+  while_the_worker_is_busy(() => tab.press("escape"))
+  expect size_on_card(tab) is none
+
+  tab.press("k")
+  while_the_worker_is_busy(() => tap(tab, pixel_of(other.center, 25)))
+  expect size_on_card(tab) == other.size
+}
+
+fn knots_counted(tab: BrowserTab) -> Int? { tab.texts(css(".census dd"))[1].to_int() }
+
+test "a knot that's chosen from one mist isn't traced in the next" {
+  set_time_limit(12m)
+  knots = foresee(30).1.knots
+  tab = visit()
+  tab.click("Fresh mist")
+  jump_to(tab, 30)
+  fresh_count = knots_counted(tab) else 0
+  expect fresh_count > 0 and fresh_count != knots.size
+  jump_to(tab, 0)
+
+  // Asking for a later tick keeps the worker busy for 10 ms, and beginning the next mist takes 10
+  // more. Meanwhile the clock runs through the old snapshots, at two ticks a millisecond.
+  for tick in ["0", "100", "0"] { tab.type("Time", tick) }
+  tab.click("Undo")
+  tab.type("Time", "30")
+  wait(17ms)
+  tab.type("Time", "30")
+  expect knots_counted(tab) == fresh_count
+  tab.press("k")
+
+  wait(2s)
+  expect knots_counted(tab) == knots.size and size_on_card(tab) is none
+  tab.press("k")
+  wait(1s)
+  expect size_on_card(tab) == knots.map(knot => knot.size).max()
+}
+
+test "a change to the mist isn't lost if it comes while the last one is being worked out" {
+  set_time_limit(12m)
+  tab = visit()
+  tab.click("Fresh mist")
+  while_the_worker_is_busy(() => tab.click("Undo"))
+  jump_to(tab, 30)
+  expect knots_counted(tab) == foresee(30).1.knots.size
+}
