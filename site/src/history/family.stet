@@ -35,6 +35,8 @@ pub fn branches_of(id: Int, records: [Record]) -> List<Branch> {
 
 // A large family reuses the tints, apart from the first.
 fn tint_for(branch: Size) -> Tint {
+  claim (result == 1) == (branch == 0)
+
   if branch == 0 { 1 } else { u8(2 + (branch - 1) % (tint_count - 1)) }
 }
 

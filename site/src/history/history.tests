@@ -155,8 +155,8 @@ fn expect_tints_to_match(origins: Origins, past: [Record]) {
 
 test "in a real history, the count of mergers, the ripples, the families and the tints agree" {
   set_time_limit(10m)
-  var history = History(Mist.opening()), watcher = Watcher {}, counts = List<Int>()
-  _ = history.begin(Mist.opening())
+  var history = History(Mist.opening()), watcher = Watcher {}
+  var snapshots: List<Snapshot> = [history.begin(Mist.opening())]
   for tick in 1..=today {
     snapshot = history.advance()
     (before, now) = (history.records[tick - 1], history.records[tick])
@@ -164,11 +164,14 @@ test "in a real history, the count of mergers, the ripples, the families and the
     watcher.expect_arrivals_to_count(before, now)
     watcher.watch(now)
     watcher.expect_families_to_be_together(now)
-    if tick % 80 == 0 { expect_cards_to_add_up(history, tick, snapshot) }
-    counts.push(snapshot.mergers_so_far)
+    snapshots.push(snapshot)
   }
 
+  // An earlier tick's cards must know nothing of what came after.
+  for tick in [80, today] { expect_cards_to_add_up(history, tick, snapshots[tick]) }
+
   // This history has plenty of mergers, and plenty of partings.
-  expect counts[today - 1] > 50
-  expect List.filled_by(today - 1, k => counts[k + 1] - counts[k]).count(rise => rise < 0) > 10
+  counts = snapshots.map(snapshot => snapshot.mergers_so_far)
+  expect counts[today] > 50
+  expect List.filled_by(today, k => counts[k + 1] - counts[k]).count(rise => rise < 0) > 10
 }

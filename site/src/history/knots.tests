@@ -1,7 +1,24 @@
+import ../rules/space { Step }
+
 test "a knot that lies across an edge is centered there, and not in the middle of space" {
   places = [Place { x: 3 * units_per_cell, y: 0 }, Place { x: space.width - units_per_cell, y: 0 }]
   knot = Knot(7, places, false)
   expect knot.center == vec2(1, 0) and knot.radius == 2
+}
+
+test "a knot is measured the same wherever it lies, and whichever speck is first" (
+  corner: Place,
+  first: u8,
+) {
+  // The corners of a rectangle that's 6 cells by 8 are 5 from its middle.
+  places = List.filled_by(4, k => corner.moved(Step {
+    x: i32((k + first) % 2 * 6 * units_per_cell),
+    y: i32((k + first) / 2 % 2 * 8 * units_per_cell),
+  }))
+
+  knot = Knot(0, places, false)
+  expect shortest(knot.center - in_cells(corner.x, corner.y) - vec2(3, 4)).length() < 0.001
+  expect (knot.radius - 5).abs() < 0.001
 }
 
 fn knot_at(x: F32, y: F32, radius: F32) -> Knot {

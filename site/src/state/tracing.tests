@@ -134,7 +134,7 @@ test "a patch that lies across an edge is drawn whole" {
   }
 }
 
-test "choosing a second knot without letting go lights its specks in place of the first's" {
+test "a second knot is lit in place of the first, and stays lit when the mist is changed" {
   set_time_limit(12m)
   (history, snapshot) = foresee(30)
   ranked = List.filled_by(snapshot.knots.size, k => k).sorted_by(k => -snapshot.knots[k].size)
@@ -150,6 +150,13 @@ test "choosing a second knot without letting go lights its specks in place of th
   look(tab)
   expect_card_of(tab, second.knot)
   expect specks_around(second).count(speck => second.lit[speck] != unlit) > 10
+  expect_lit_mist(tab, second, specks_around(second))
+
+  // The same specks stay lit when the mist is changed. This one ends up as it was.
+  tab.click("Fresh mist")
+  wait(1s)
+  tab.click("Undo")
+  look(tab)
   expect_lit_mist(tab, second, specks_around(second))
 }
 
