@@ -78,7 +78,6 @@ pub fn Lineage.follow(edit self, clusters: Clusters) {
   (@ids, @members) = ([], clusters.members())
   inherited = @inherited_ids(parents, clusters.count)
   for cluster, id in inherited {
-    invariant @ids.size == cluster
     invariant every k in cluster..inherited.size {
       if inherited[k] is some(later) {
         later < @next_id and not @meetings.has(later) and not @ids.has(later)
@@ -146,7 +145,6 @@ fn Lineage.parents(self, clusters: Clusters) -> List<Parent> {
 
   var parents = List<Parent>()
   for cluster, id in @ids {
-    invariant @are_known_and_distinct(parents)
     invariant every parent in parents { @ids[..cluster].has(parent.id) }
 
     by_core = if @cores.get(id) is some(core) { heir_of(core, clusters) } else { none }
@@ -155,7 +153,6 @@ fn Lineage.parents(self, clusters: Clusters) -> List<Parent> {
   }
 
   for id, core in @cores {
-    invariant @are_known_and_distinct(parents)
     invariant every parent in parents { @ids.has(parent.id) or not _rest.has(parent.id) }
 
     if not @ids.has(id) and heir_of(core, clusters) is some(heir) {

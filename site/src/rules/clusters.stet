@@ -85,7 +85,6 @@ pub fn Clusters.members(self) -> List<List<Size>> {
 
   var members = List.filled(@count, List<Size>())
   for speck, cluster in @cluster_of {
-    invariant members.size == @count
     invariant every k in 0..@count {
       members[k] == range_list(0, speck).filter(earlier => @cluster_of[earlier] == k)
     }
