@@ -7,7 +7,7 @@ import ../picture/highlight
 import ../picture/lens { shortest }
 import ../rules/matter { home }
 import ../rules/space { cell_at }
-import ../visits { color, foresee, jump_to, look, pixel_of, tap, visit }
+import ../visits { color, drag, foresee, jump_to, look, pixel_of, tap, visit }
 
 with test_tabs
 
@@ -101,6 +101,21 @@ test "a knot can be touched in the copy of space that's past an edge" {
   tab = visit()
   jump_to(tab, 30)
   tap(tab, pixel_of(knot.center + vec2(512, 0), 30))
+  wait(1s)
+  expect_card_of(tab, knot)
+}
+
+test "close up, a touch inside a knot's ring still chooses it" {
+  set_time_limit(12m)
+  knot = foresee(60).1.knots.max_by(it => it.size) else panic("no knots")
+  tab = visit()
+  jump_to(tab, 60)
+  drag(tab, pixel_of(knot.center, 60), (500, 350))
+  for _ in 0..20 { tab.scroll_by(css("canvas"), 0.0, -100.0) }
+
+  // A cell is now 17.9 pixels wide.
+  ring = (1.5 + F32(knot.size).sqrt() * 0.2) * 17.9
+  tap(tab, (500, 350 - (ring * 0.9).to_int_clamped()))
   wait(1s)
   expect_card_of(tab, knot)
 }
