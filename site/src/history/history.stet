@@ -77,6 +77,7 @@ spec fn History.is_shown_by(self, snapshot: Snapshot) -> Bool {
   last >= 0
     and @pasts[last].places == @universe.matter.places
     and snapshot.places == @universe.matter.places.map(pack)
+    and snapshot.cluster_of == @records[last].clusters.cluster_of
     and identical(snapshot.knots, @records[last].knots)
     and snapshot.mergers_so_far == @records[last].merged_into.size
 }
@@ -193,5 +194,5 @@ fn History.record(edit self) -> Snapshot {
 
   @records.push(Record { clusters, knots, merged_into })
   @pasts = proof_only(@pasts + [Past { places, groups: found }])
-  Snapshot { places: places.map(pack), knots, mergers_so_far: merged_into.size }
+  Snapshot { places: places.map(pack), cluster_of: clusters.cluster_of, knots, mergers_so_far: merged_into.size }
 }

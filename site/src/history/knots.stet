@@ -1,6 +1,5 @@
 // Where a knot is, and how large.
 import shading { Vec2, vec2 }
-import ../picture/lens { shortest }
 import ../rules/space { Place, units_per_cell }
 
 // The center and the radius are in cells. `has_just_merged` is true if it swallowed another this
@@ -27,13 +26,3 @@ pub fn Knot.new(id: Int, places: [Place], has_just_merged: Bool) -> Knot {
 }
 
 fn in_cells(x: Int, y: Int) -> Vec2 { vec2(F32(x), F32(y)) / F32(units_per_cell) }
-
-// Which of the knots a touch is meant for: the one whose rim is nearest, or if it's inside several,
-// the one whose center is.
-pub fn nearest(knots: [Knot], place: Vec2, reach: F32) -> Size? {
-  distances = knots.map(knot => shortest(knot.center - place).length())
-  List
-    .filled_by(knots.size, k => k)
-    .filter(k => distances[k] - knots[k].radius <= reach)
-    .min_by(k => (max(distances[k] - knots[k].radius, 0), distances[k]))
-}

@@ -8,13 +8,20 @@ import ./knots { Knot }
 const grain = 256
 const grains_per_cell = units_per_cell / grain
 
-// `places` has each speck's place, packed. `knots` is in the order of the clusters' numbers.
-pub data Snapshot { places: List<u32>, knots: List<Knot>, mergers_so_far: Int }
+// `places` has each speck's place, packed, and `cluster_of` the number of its cluster. `knots` is in
+// the order of those numbers.
+pub data Snapshot { places: List<u32>, cluster_of: List<i16>, knots: List<Knot>, mergers_so_far: Int }
 
 pub fn pack(place: Place) -> u32 {
   claim result % 65_536 == place.x / 256 and result / 65_536 == place.y / 256
 
   (u32(place.y / grain) << 16) | u32(place.x / grain)
+}
+
+pub fn place_of(packed: u32) -> Place {
+  claim pack(result) == packed
+
+  Place { x: Int(packed & 0xffff) * grain, y: Int(packed >> 16) * grain }
 }
 
 // The place in cells.

@@ -42,7 +42,7 @@ pub fn ripple(knot: Knot, age: F32) -> Ring {
 // A dot of the outline that a visitor is trying to grow.
 pub fn guide_dot(center: Vec2) -> Ring { Ring { center, radius: 0.3, color: guide_color.opaque() } }
 
-fn radius_for(size: F32) -> F32 { 1.5 + size.sqrt() * 0.2 }
+pub fn radius_for(size: F32) -> F32 { 1.5 + size.sqrt() * 0.2 }
 
 pub fn draw(edit pass: RenderPass, rings: [Ring], lens: Lens, line_width: F32) {
   pass.draw_quads(

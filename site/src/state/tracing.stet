@@ -1,7 +1,7 @@
 // The knot that a visitor has touched, and where it came from.
 import shading { Vec2 }
 import ../history/history { Origins }
-import ../history/knots
+import ../history/touch { knot_at }
 import ./camera
 import ./clock
 import ./cosmos
@@ -23,7 +23,7 @@ pub live is_outdated = @shown is some(lit) and lit.choice.revision != cosmos.rev
 // Chooses the nearest knot, or lets go of the chosen one if there's none within reach.
 pub fn touch(place: Vec2, reach: F32) {
   now = cosmos.snapshots.get(clock.tick) else return
-  if knots.nearest(now.knots, place, reach) is some(cluster) { choose(cluster) } else { let_go() }
+  if knot_at(now, place, reach) is some(cluster) { choose(cluster) } else { let_go() }
 }
 
 // Chooses the largest knot, or the next one down from the knot that's chosen already.
