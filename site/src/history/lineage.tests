@@ -99,3 +99,20 @@ test "a piece that breaks off a merged knot and falls back changes nothing" {
   lineage.follow(clusters_of([(0, 600)]))
   expect lineage.ids == [1] and lineage.merged_into() == Map.of_pairs([(0, 1)])
 }
+
+test "a piece that falls back isn't a merger, even if its specks were in another knot first" {
+  var lineage = apart()
+  lineage.follow(clusters_of([(100, 260), (260, 400)]))
+  lineage.follow(clusters_of([(100, 200), (200, 260), (260, 400)]))
+  lineage.follow(clusters_of([(100, 260), (260, 400)]))
+  expect lineage.ids == [0, 1] and lineage.merged_into().is_empty()
+}
+
+test "two pieces that fall back together aren't a merger" {
+  var lineage = Lineage(600)
+  lineage.follow(clusters_of([(0, 600)]))
+  lineage.follow(clusters_of([(0, 60), (60, 130), (130, 600)]))
+  lineage.follow(clusters_of([(0, 130), (130, 600)]))
+  lineage.follow(clusters_of([(0, 600)]))
+  expect lineage.ids == [0] and lineage.merged_into().is_empty()
+}
