@@ -1,3 +1,5 @@
+import random
+
 // Clusters among 600 specks, each given as the range of specks that it has.
 fn clusters_of(ranges: [(Int, Int)]) -> Clusters {
   var founder_of = List.filled_by(600, speck => i32(speck))
@@ -115,4 +117,24 @@ test "two pieces that fall back together aren't a merger" {
   lineage.follow(clusters_of([(0, 130), (130, 600)]))
   lineage.follow(clusters_of([(0, 600)]))
   expect lineage.ids == [0] and lineage.merged_into().is_empty()
+}
+
+// Two knots share ten blocks of specks. They trade blocks, and then shatter and re-form at random.
+test "knots that never meet have no mergers, however they break up and come together" (seed: u32) {
+  var rng = random.new(seed), lineage = Lineage(600), border = 5
+  for _ in 0..4 {
+    lineage.follow(clusters_of([(0, 60 * border), (60 * border, 600)]))
+    border = (border + rng.below(3) - 1).clamp(3, 7)
+  }
+
+  lineage.follow(clusters_of([(0, 60 * border), (60 * border, 600)]))
+  for _ in 0..12 {
+    var cuts: List<Int> = [0]
+    for block in 1..=10 {
+      if block == border or block == 10 or rng.below(2) == 0 { cuts.push(60 * block) }
+    }
+
+    lineage.follow(clusters_of(List.filled_by(cuts.size - 1, k => (cuts[k], cuts[k + 1]))))
+    expect lineage.merged_into().is_empty()
+  }
 }
