@@ -5,15 +5,15 @@ import ../rules/clusters { Clusters, fewest_members, loose }
 // It takes this many shared specks for one cluster to count as carrying on from another.
 const quorum = fewest_members / 2
 
-// A knot has gone `into` another, and is still there. That's a merger, unless one of the two was a
-// piece of the other, and `is_return`ing. Meetings are numbered in the order that they happened.
+// A knot has gone `into` another, and is still there. That's a merger, unless the two are pieces
+// of one knot, and it `is_return`ing. Meetings are numbered in the order that they happened.
 data Meeting { into: Int, is_return: Bool, number: Int }
 
 // A knot that carries on into the next tick: its specks, and the cluster that they've gone to.
 data Parent { id: Int, members: List<Size>, heir: Int }
 
 // `ids` and `members` are those of the latest clusters. `first_knot` has the knot that each speck
-// first joined, and `broke_from` has the parent of each knot that began as a piece of another.
+// first joined, and `stocks` has the knot that each piece came from, by way of any other pieces.
 // While knots are together, `cores` has the specks that each one brought, to know it by if they
 // part.
 pub type Lineage {
@@ -22,7 +22,7 @@ pub type Lineage {
   first_knot: List<Int>,
   meetings: Map<Int, Meeting> = Map(),
   cores: Map<Int, List<Size>> = Map(),
-  broke_from: Map<Int, Int> = Map(),
+  stocks: Map<Int, Int> = Map(),
   next_id: Int = 0,
   meetings_so_far: Int = 0,
 }
@@ -74,6 +74,7 @@ pub fn Lineage.follow(edit self, clusters: Clusters) {
   claim terminates
   claim @ids.size == clusters.count
 
+  last_knot = @knot_of_each_speck()
   parents = @parents(clusters)
   (@ids, @members) = ([], clusters.members())
   inherited = @inherited_ids(parents, clusters.count)
@@ -88,7 +89,10 @@ pub fn Lineage.follow(edit self, clusters: Clusters) {
     origin = @origin_of(@members[cluster])
     is_free = origin is some(former) and not inherited.has(former) and not @ids.has(former)
     regained = if is_free { origin } else { none }
-    @ids.push(id else regained else @new_knot(cluster, origin))
+
+    // A piece broke from the knot that it was in a tick ago, or if it was loose by then, its first.
+    broke_from = commonest(@members[cluster].map(speck => last_knot[speck])) else origin
+    @ids.push(id else regained else @new_knot(cluster, broke_from))
   }
 
   for speck, cluster in clusters.cluster_of {
@@ -97,6 +101,15 @@ pub fn Lineage.follow(edit self, clusters: Clusters) {
 
   hosts = Set.of(@meetings.map((_, meeting) => meeting.into))
   @cores.retain((id, _) => @meetings.has(id) or hosts.has(id))
+}
+
+fn Lineage.knot_of_each_speck(self) -> List<Int> {
+  var knot_of = List.filled(@first_knot.size, loose)
+  for cluster, members in @members {
+    for speck in members { knot_of[speck] = @ids[cluster] }
+  }
+
+  knot_of
 }
 
 // Each knot passes its id to its heir. Where several meet, the largest passes its id on, and the
@@ -179,12 +192,14 @@ fn Lineage.meet(edit self, smaller: Parent, larger: Parent) {
     @meetings.has(id) == (id == smaller.id or (old @meetings).has(id))
   }
 
-  is_return = @broke_from.get(smaller.id) == larger.id or @broke_from.get(larger.id) == smaller.id
+  is_return = @stock_of(smaller.id) == @stock_of(larger.id)
   @meetings[smaller.id] = Meeting { into: larger.id, is_return, number: @meetings_so_far }
   @meetings_so_far += 1
   _ = @cores.get_or_insert(smaller.id, smaller.members)
   _ = @cores.get_or_insert(larger.id, larger.members)
 }
+
+fn Lineage.stock_of(self, id: Int) -> Int { @stocks.get(id) else id }
 
 // The knot that most of these specks first joined, or the one that it has ended up in.
 fn Lineage.origin_of(self, specks: [Size]) -> Int? {
@@ -200,11 +215,11 @@ fn Lineage.origin_of(self, specks: [Size]) -> Int? {
   origin
 }
 
-fn Lineage.new_knot(edit self, cluster: Int, origin: Int?) -> Int {
+fn Lineage.new_knot(edit self, cluster: Int, broke_from: Int?) -> Int {
   claim result == old @next_id and @next_id == result + 1
   claim @ids == old @ids and identical(@meetings, old @meetings)
 
-  if origin is some(parent) { @broke_from[@next_id] = parent }
+  if broke_from is some(parent) { @stocks[@next_id] = @stock_of(parent) }
   for speck in @members[cluster] { @first_knot[speck] = @next_id }
   @next_id += 1
   @next_id - 1
