@@ -138,3 +138,29 @@ test "knots that never meet have no mergers, however they break up and come toge
     expect lineage.merged_into().is_empty()
   }
 }
+
+test "a piece that has fallen back doesn't merge when its specks drift to a neighbor" {
+  var lineage = apart()
+  lineage.follow(clusters_of([(100, 170), (200, 260), (260, 400)]))
+  lineage.follow(clusters_of([(100, 170), (200, 400)]))
+  lineage.follow(clusters_of([(100, 260), (260, 400)]))
+  expect lineage.ids == [0, 1] and lineage.merged_into().is_empty()
+}
+
+test "a knot doesn't merge into a neighbor that took some of its specks earlier" {
+  var lineage = Lineage(600)
+  lineage.follow(clusters_of([(0, 100), (100, 260), (260, 320)]))
+  lineage.follow(clusters_of([(0, 100), (100, 320)]))
+  lineage.follow(clusters_of([(0, 170), (170, 320)]))
+  lineage.follow(clusters_of([(0, 170), (200, 320)]))
+  expect lineage.ids == [0, 1] and lineage.merged_into() == Map.of_pairs([(2, 1)])
+}
+
+test "a knot that nothing has come to isn't swallowed by one that's out of sight" {
+  var lineage = Lineage(600)
+  lineage.follow(clusters_of([(0, 300), (300, 410)]))
+  lineage.follow(clusters_of([(0, 410)]))
+  lineage.follow(clusters_of([(0, 360), (360, 420)]))
+  lineage.follow(clusters_of([(0, 340), (360, 420)]))
+  expect lineage.ids == [0, 2] and lineage.merged_into().keys() == [1]
+}
