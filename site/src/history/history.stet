@@ -194,5 +194,10 @@ fn History.record(edit self) -> Snapshot {
 
   @records.push(Record { clusters, knots, merged_into })
   @pasts = proof_only(@pasts + [Past { places, groups: found }])
-  Snapshot { places: places.map(pack), cluster_of: clusters.cluster_of, knots, mergers_so_far: merged_into.size }
+  Snapshot {
+    places: places.map(pack),
+    cluster_of: clusters.cluster_of,
+    knots,
+    mergers_so_far: merged_into.size,
+  }
 }

@@ -120,6 +120,30 @@ fn Watcher.expect_families_to_be_together(self, now: Record) {
   }
 }
 
+// No ripple comes from nowhere: a newly merged knot was just now in sight, and a knot that ripples
+// has specks that weren't in it before.
+fn expect_mergers_to_be_meetings(before: Record, now: Record) {
+  for id, _ in now.merged_into {
+    expect before.merged_into.has(id) or before.knots.any(knot => knot.id == id)
+  }
+
+  for cluster, members in now.clusters.members() {
+    if not now.knots[cluster].has_just_merged { continue }
+    source = before.keeper_of(members) else continue
+    expect members.count(speck => before.knot_of(speck) != source) >= 24
+  }
+}
+
+test "knots that fray and trade specks are only counted as merging when they meet" {
+  set_time_limit(10m)
+  var history = History(Mist { seed: 2 })
+  _ = history.begin(Mist { seed: 2 })
+  for tick in 1..=today {
+    _ = history.advance()
+    expect_mergers_to_be_meetings(history.records[tick - 1], history.records[tick])
+  }
+}
+
 // The cards have each merger once, apart from those of knots that have since dissolved.
 fn expect_cards_to_add_up(history: History, tick: Int, snapshot: Snapshot) {
   (now, past) = (history.records[tick], history.records[..=tick])
@@ -161,6 +185,7 @@ test "in a real history, the count of mergers, the ripples, the families and the
     snapshot = history.advance()
     (before, now) = (history.records[tick - 1], history.records[tick])
     expect_ripples_to_match(snapshot, before, now)
+    expect_mergers_to_be_meetings(before, now)
     watcher.expect_arrivals_to_count(before, now)
     watcher.watch(now)
     watcher.expect_families_to_be_together(now)

@@ -51,6 +51,7 @@ pub fn Lineage.merged_into(self) -> Map<Int, Int> {
   claim terminates
   claim every id in @ids { not result.has(id) }
   claim every id, into in result { into != id }
+  claim every id: Int { result.has(id) == @has_merged(id) }
 
   var mergers = Map<Int, Int>()
   for id, meeting in @meetings {
@@ -69,10 +70,17 @@ pub fn Lineage.merged_into(self) -> Map<Int, Int> {
   mergers
 }
 
+fn Lineage.has_merged(self, id: Int) -> Bool { @meetings.get(id)?.is_return == false }
+
 // Takes in the next tick's clusters.
 pub fn Lineage.follow(edit self, clusters: Clusters) {
   claim terminates
   claim @ids.size == clusters.count
+
+  // A knot only begins to count as merged if it was there to be seen a tick ago.
+  claim every id: Int {
+    if @has_merged(id) { (old self).has_merged(id) or (old @ids).has(id) }
+  }
 
   last_knot = @knot_of_each_speck()
   parents = @parents(clusters)
