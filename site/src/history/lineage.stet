@@ -6,11 +6,12 @@ import ../rules/clusters { Clusters, fewest_members, loose }
 const quorum = fewest_members / 2
 
 // A knot has gone `into` another, and is still there. That's a merger, unless the two are pieces
-// of one knot, and it `is_return`ing. Meetings are numbered in the order that they happened.
-data Meeting { into: Int, is_return: Bool, number: Int }
+// of one knot, or it was already out of sight and uncounted. Meetings are numbered in the order
+// that they happened.
+data Meeting { into: Int, is_merger: Bool, number: Int }
 
 // A knot that carries on into the next tick: its specks, and the cluster that they've gone to.
-data Parent { id: Int, members: List<Size>, heir: Int }
+data Parent { id: Int, members: List<Size>, heir: Int, can_merge: Bool }
 
 // `ids` and `members` are those of the latest clusters. `first_knot` has the knot that each speck
 // first joined, and `stocks` has the knot that each piece came from, by way of any other pieces.
@@ -55,9 +56,9 @@ pub fn Lineage.merged_into(self) -> Map<Int, Int> {
 
   var mergers = Map<Int, Int>()
   for id, meeting in @meetings {
-    if meeting.is_return { continue }
+    if not meeting.is_merger { continue }
     var into = meeting.into
-    while @meetings.get(into) is some(next) and next.is_return {
+    while @meetings.get(into) is some(next) and not next.is_merger {
       invariant if @meetings.get(into) is some(later) { meeting.number < later.number }
       decreases @meetings_so_far - (@meetings.get(into)?.number else @meetings_so_far)
 
@@ -70,7 +71,7 @@ pub fn Lineage.merged_into(self) -> Map<Int, Int> {
   mergers
 }
 
-fn Lineage.has_merged(self, id: Int) -> Bool { @meetings.get(id)?.is_return == false }
+fn Lineage.has_merged(self, id: Int) -> Bool { @meetings.get(id)?.is_merger == true }
 
 // Takes in the next tick's clusters.
 pub fn Lineage.follow(edit self, clusters: Clusters) {
@@ -83,7 +84,7 @@ pub fn Lineage.follow(edit self, clusters: Clusters) {
   }
 
   last_knot = @knot_of_each_speck()
-  parents = @parents(clusters)
+  parents = @parents(clusters, last_knot)
   (@ids, @members) = ([], clusters.members())
   inherited = @inherited_ids(parents, clusters.count)
   for cluster, id in inherited {
@@ -133,6 +134,8 @@ fn Lineage.inherited_ids(edit self, take parents: List<Parent>, count: Size) -> 
     every b in 0..a { result[a] is none or result[a] != result[b] }
   }
 
+  claim @only_adds_mergers_of(parents, old self)
+
   // Knots that have parted only brushed past each other.
   heirs = Map.of(parents, parent => (parent.id, parent.heir))
   @meetings.retain((id, meeting) => not heirs.has(id) or heirs.get(id) == heirs.get(meeting.into))
@@ -142,6 +145,7 @@ fn Lineage.inherited_ids(edit self, take parents: List<Parent>, count: Size) -> 
   prove @are_known_and_distinct(by_size)
   for done, parent in by_size {
     invariant @ids.is_empty() and @next_id == old @next_id and largest.size == count
+    invariant @only_adds_mergers_of(by_size, old self)
     invariant every heir in 0..count {
       if largest[heir] is some(kept) {
         kept.heir == heir
@@ -161,33 +165,53 @@ fn Lineage.inherited_ids(edit self, take parents: List<Parent>, count: Size) -> 
 }
 
 // A knot's heir is the cluster that got most of its core, or failing that, most of its specks.
-fn Lineage.parents(self, clusters: Clusters) -> List<Parent> {
+fn Lineage.parents(self, clusters: Clusters, last_knot: [Int]) -> List<Parent> {
   claim @are_known_and_distinct(result)
+  claim every parent in result {
+    if parent.can_merge { @has_merged(parent.id) or @ids.has(parent.id) }
+  }
 
   var parents = List<Parent>()
   for cluster, id in @ids {
     invariant every parent in parents { @ids[..cluster].has(parent.id) }
 
-    by_core = if @cores.get(id) is some(core) { heir_of(core, clusters) } else { none }
+    by_core = heir_of(@core_kept_by(id, last_knot), clusters)
     heir = by_core else heir_of(@members[cluster], clusters) else continue
-    parents.push(Parent { id, members: @members[cluster], heir })
+    parents.push(Parent { id, members: @members[cluster], heir, can_merge: true })
   }
 
+  // A knot that's out of sight is only as large as what it brings to its heir.
   for id, core in @cores {
     invariant every parent in parents { @ids.has(parent.id) or not _rest.has(parent.id) }
 
     if not @ids.has(id) and heir_of(core, clusters) is some(heir) {
-      parents.push(Parent { id, members: core, heir })
+      members = @core_kept_by(id, last_knot).filter(speck => clusters.cluster_of[speck] == heir)
+      parents.push(Parent { id, members, heir, can_merge: @has_merged(id) })
     }
   }
 
   parents
 }
 
+// A knot's core, without the specks that had already gone over to another family.
+fn Lineage.core_kept_by(self, id: Int, last_knot: [Int]) -> List<Size> {
+  core = @cores.get(id) else return []
+  head = @head_of(id)
+  core.filter(speck => last_knot[speck] == loose or last_knot[speck] == head)
+}
+
 spec fn Lineage.are_known_and_distinct(self, parents: [Parent]) -> Bool {
   every later in 0..parents.size {
     parents[later].id < @next_id
       and every earlier in 0..later { parents[earlier].id != parents[later].id }
+  }
+}
+
+spec fn Lineage.only_adds_mergers_of(self, parents: [Parent], before: Lineage) -> Bool {
+  every id: Int {
+    if @has_merged(id) {
+      before.has_merged(id) or any parent in parents { parent.id == id and parent.can_merge }
+    }
   }
 }
 
@@ -200,8 +224,14 @@ fn Lineage.meet(edit self, smaller: Parent, larger: Parent) {
     @meetings.has(id) == (id == smaller.id or (old @meetings).has(id))
   }
 
-  is_return = @stock_of(smaller.id) == @stock_of(larger.id)
-  @meetings[smaller.id] = Meeting { into: larger.id, is_return, number: @meetings_so_far }
+  claim every id: Int {
+    if @has_merged(id) {
+      (old self).has_merged(id) or (id == smaller.id and smaller.can_merge)
+    }
+  }
+
+  is_merger = smaller.can_merge and @stock_of(smaller.id) != @stock_of(larger.id)
+  @meetings[smaller.id] = Meeting { into: larger.id, is_merger, number: @meetings_so_far }
   @meetings_so_far += 1
   _ = @cores.get_or_insert(smaller.id, smaller.members)
   _ = @cores.get_or_insert(larger.id, larger.members)
@@ -213,14 +243,21 @@ fn Lineage.stock_of(self, id: Int) -> Int { @stocks.get(id) else id }
 fn Lineage.origin_of(self, specks: [Size]) -> Int? {
   claim if result is some(id) { id < @next_id and not @meetings.has(id) }
 
-  var origin = try commonest(specks.map(speck => @first_knot[speck]))
-  while @meetings.get(origin) is some(meeting) {
-    decreases @meetings_so_far - (@meetings.get(origin)?.number else @meetings_so_far)
+  @head_of(try commonest(specks.map(speck => @first_knot[speck])))
+}
 
-    origin = meeting.into
+// The knot that this one has ended up in, which may be itself.
+fn Lineage.head_of(self, id: Int) -> Int {
+  claim not @meetings.has(result) and if id < @next_id { result < @next_id }
+
+  var head = id
+  while @meetings.get(head) is some(meeting) {
+    decreases @meetings_so_far - (@meetings.get(head)?.number else @meetings_so_far)
+
+    head = meeting.into
   }
 
-  origin
+  head
 }
 
 fn Lineage.new_knot(edit self, cluster: Int, broke_from: Int?) -> Int {

@@ -8,9 +8,14 @@ import ./knots { Knot }
 const grain = 256
 const grains_per_cell = units_per_cell / grain
 
-// `places` has each speck's place, packed, and `cluster_of` the number of its cluster. `knots` is in
-// the order of those numbers.
-pub data Snapshot { places: List<u32>, cluster_of: List<i16>, knots: List<Knot>, mergers_so_far: Int }
+// `places` has each speck's place, packed, and `cluster_of` the number of its cluster. `knots` is
+// in the order of those numbers.
+pub data Snapshot {
+  places: List<u32>,
+  cluster_of: List<i16>,
+  knots: List<Knot>,
+  mergers_so_far: Int,
+}
 
 pub fn pack(place: Place) -> u32 {
   claim result % 65_536 == place.x / 256 and result / 65_536 == place.y / 256

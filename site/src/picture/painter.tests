@@ -11,7 +11,12 @@ fn shifted(across: i32, down: i32) -> Frozen<Snapshot> {
     y: down * units_per_cell,
   }))
 
-  Frozen.of(Snapshot { places: matter.places.map(pack), cluster_of: [], knots: [], mergers_so_far: 0 })
+  Frozen.of(Snapshot {
+    places: matter.places.map(pack),
+    cluster_of: [],
+    knots: [],
+    mergers_so_far: 0,
+  })
 }
 
 // The lens is over the corner where the four edges meet.
