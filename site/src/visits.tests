@@ -47,6 +47,14 @@ pub fn jump_to(tab: BrowserTab, tick: Int) {
   wait(3s)
 }
 
+// What the mist grows into, which tells one mist from another. This ends back at the start.
+pub fn outcome(tab: BrowserTab) -> List<Text> {
+  jump_to(tab, 40)
+  census = tab.texts(css(".census dd"))
+  jump_to(tab, 0)
+  census
+}
+
 // Works out the opening mist's history away from the page, to learn where things should be drawn.
 pub fn foresee(ticks: Int) -> (History, Snapshot) {
   var history = History(Mist.opening())

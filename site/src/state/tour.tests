@@ -1,5 +1,5 @@
-import test_tabs { becomes_true, css, wait }
-import ../visits { tap, visit }
+import test_tabs { BrowserTab, becomes_true, css, wait }
+import ../visits { drag, outcome, tap, visit }
 
 with test_tabs
 
@@ -20,4 +20,27 @@ test "left alone, the page grows a web, traces a knot and starts another, until 
 
   tap(tab, (500, 350))
   expect not tab.is_visible("Touch anywhere to take over")
+}
+
+// Each of the tour's rounds begins by running the clock, and ends with a new drawing.
+fn wait_for_drawings(tab: BrowserTab, count: Int) {
+  for _ in 0..=count {
+    expect becomes_true(2m, () => not tab.is_visible("Pause"))
+    expect becomes_true(2m, () => tab.is_visible("Pause"))
+  }
+}
+
+test "the visitor's mist is one Undo away, though the tour has drawn several of its own" {
+  set_time_limit(12m)
+  tab = visit()
+  untouched = outcome(tab)
+  drag(tab, (150, 200), (850, 220))
+  drawn = outcome(tab)
+  expect drawn != untouched
+
+  wait_for_drawings(tab, 2)
+  tab.press("b")
+  expect outcome(tab) != drawn
+  tab.click("Undo")
+  expect outcome(tab) == drawn
 }
