@@ -44,3 +44,20 @@ test "the visitor's mist is one Undo away, though the tour has drawn several of 
   tab.click("Undo")
   expect outcome(tab) == drawn
 }
+
+test "a tour that's cut short in the middle of a drawing takes just one of Undo's 50 steps" {
+  set_time_limit(12m)
+  tab = visit()
+  untouched = outcome(tab)
+  tab.click("Fresh mist")
+  for k in 0..48 { tap(tab, (150 + 14 * k, 200)) }
+
+  // The tour lingers for three seconds before it draws, and a heart takes four.
+  expect becomes_true(3m, () => tab.is_visible("Watch it form"))
+  expect becomes_true(1m, () => tab.count(css(".knot")) == 0)
+  expect becomes_true(1m, () => tab.value("Time") == "0")
+  wait(5s)
+  tab.press("b")
+  for _ in 0..50 { tab.click("Undo") }
+  expect tab.is_disabled("Undo") and outcome(tab) == untouched
+}
