@@ -31,8 +31,14 @@ pub fn press(pointer: Int, at: Vec2) {
     return brushes.thumbprint(edit @mist.imprint, at, thumb_radius)
   }
 
+  begin_stroke(pointer, at)
+}
+
+// The stroke is undone along with the change that came before it.
+pub fn begin_stroke(pointer: Int, at: Vec2) {
   brushes.dab(edit @mist.imprint, at, @depth)
   @strokes[pointer] = at
+  @revision += 1
 }
 
 pub fn drag(pointer: Int, to: Vec2) {

@@ -38,11 +38,16 @@ task give_tour {
   challenge.choose(none)
   tracing.let_go()
   camera.show_all()
+  var has_drawn = false
   loop {
     for shape in Shape.all {
       await travel_to(today, :playing)
       await trace_largest_knot()
       await travel_to(0, :rewinding)
+
+      // Each drawing takes the place of the last, so the visitor's mist is always one Undo away.
+      if has_drawn { easel.undo_change() }
+      has_drawn = true
       await draw(shape)
     }
   }
@@ -68,7 +73,7 @@ fn draw(shape: Shape) {
   points = shape.outline()
   easel.start_afresh()
   easel.choose(:gather)
-  easel.press(unseen_finger, points[0])
+  easel.begin_stroke(unseen_finger, points[0])
   for point in points {
     easel.drag(unseen_finger, point)
     await sleep(35ms)
