@@ -77,3 +77,17 @@ fn bright_points_around(tab: BrowserTab, x: Int, y: Int) -> Int {
     .filled_by(81, k => brightness(tab, x - 16 + k % 9 * 4, y - 16 + k / 9 * 4))
     .count(seen => seen > 550)
 }
+
+test "a stroke that's undone partway leaves no mark" {
+  set_time_limit(12m)
+  tab = visit()
+  look(tab)
+  before = line_brightness(tab, 180, 220)
+  tab.point_at(css("canvas"), 130.0, 220.0)
+  tab.pointer_down()
+  tab.press("ctrl+z")
+  tab.point_at(css("canvas"), 280.0, 220.0)
+  tab.pointer_up()
+  look(tab)
+  expect tab.is_disabled("Undo") and line_brightness(tab, 180, 220) == before
+}
