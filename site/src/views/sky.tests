@@ -1,3 +1,4 @@
+import random
 import test_tabs { BrowserTab, css, wait }
 import ../visits { brightness, drag, foresee, jump_to, look, pixel_of, visit }
 
@@ -90,4 +91,33 @@ test "a stroke that's undone partway leaves no mark" {
   tab.pointer_up()
   look(tab)
   expect tab.is_disabled("Undo") and line_brightness(tab, 180, 220) == before
+}
+
+test "whatever two fingers and Undo do at once, undoing it all brings back the first mist" {
+  set_time_limit(12m)
+  tab = visit(has_touch: true)
+  look(tab)
+  before = [220, 300].map(y => line_brightness(tab, 180, y))
+
+  var rng = random.new(1), is_down = [false, false]
+  for _ in 0..60 {
+    finger = rng.below(2)
+    (x, y) = (F64(160 + rng.below(120)), F64(220 + 80 * finger))
+    match (rng.below(5), is_down[finger]) {
+      (0 | 1, _) => tab.press("ctrl+z")
+      (_, false) => {
+        tab.finger_down(css("canvas"), x, y, finger: finger + 1)
+        is_down[finger] = true
+      }
+      (2, true) => {
+        tab.finger_up(finger: finger + 1)
+        is_down[finger] = false
+      }
+      else => tab.finger_move(css("canvas"), x, y, finger: finger + 1)
+    }
+  }
+
+  while not tab.is_disabled("Undo") { tab.press("ctrl+z") }
+  look(tab)
+  expect [220, 300].map(y => line_brightness(tab, 180, y)) == before
 }
