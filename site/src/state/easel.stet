@@ -55,7 +55,9 @@ pub fn start_afresh() {
   @mist = Mist { seed: Random.below(1_000_000) }
 }
 
+// This ends any strokes, since the rest of them would belong to no step.
 pub fn undo_change() {
+  @strokes.clear()
   if @earlier_mists.undo(edit @mist) { @revision += 1 }
 }
 
