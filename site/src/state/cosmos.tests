@@ -77,3 +77,13 @@ test "a change to the mist isn't lost if it comes while the last one is being wo
   jump_to(tab, 30)
   expect knots_counted(tab) == foresee(30).1.knots.size
 }
+
+test "a second press of K goes on to the second knot, though the first hasn't been traced yet" {
+  set_time_limit(12m)
+  sizes = foresee(30).1.knots.map(knot => knot.size).sorted().reversed()
+  tab = visit()
+  jump_to(tab, 30)
+  tab.press("k")
+  while_the_worker_is_busy(() => tab.press("k"))
+  expect sizes[0] != sizes[1] and size_on_card(tab) == sizes[1]
+}
