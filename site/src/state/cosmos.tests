@@ -87,3 +87,21 @@ test "a second press of K goes on to the second knot, though the first hasn't be
   while_the_worker_is_busy(() => tab.press("k"))
   expect sizes[0] != sizes[1] and size_on_card(tab) == sizes[1]
 }
+
+test "each press of K goes one knot down the list, at any pace" {
+  set_time_limit(12m)
+  ranked = foresee(30).1.knots.sorted_by(knot => -knot.size)
+  tab = visit()
+  jump_to(tab, 30)
+  var presses = 0
+  for pause in [500ms, 25ms, 12ms, 7ms, 1ms, 0ms] {
+    for _ in 0..3 {
+      tab.press("k")
+      wait(pause)
+      presses += 1
+    }
+
+    wait(1s)
+    expect size_on_card(tab) == ranked[presses - 1].size
+  }
+}
