@@ -31,9 +31,15 @@ pub fn choose_next() {
   now = cosmos.snapshots.get(clock.tick) else return
   ranked = List.filled_by(now.knots.size, k => k).sorted_by(cluster => -now.knots[cluster].size)
   if ranked.is_empty() { return }
-  chosen_id = if @is_outdated { none } else { @shown?.origins.knot.id }
-  rank = ranked.find_where(cluster => now.knots[cluster].id == chosen_id) else -1
+  rank = ranked.find_where(cluster => now.knots[cluster].id == chosen_id()) else -1
   choose(ranked[(rank + 1) % ranked.size])
+}
+
+// The knot that was last chosen from this mist, whether or not it's shown yet.
+fn chosen_id() -> Int? {
+  choice = try (if @wanted is none { @shown?.choice } else { @wanted })
+  if choice.revision != cosmos.revision { return none }
+  cosmos.snapshots[choice.tick].knots[choice.cluster].id
 }
 
 fn choose(cluster: Size) {
