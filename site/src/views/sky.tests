@@ -121,3 +121,19 @@ test "whatever two fingers and Undo do at once, undoing it all brings back the f
   look(tab)
   expect [220, 300].map(y => line_brightness(tab, 180, y)) == before
 }
+
+test "someone with only a keyboard can smudge the mist, and slide and zoom the view" {
+  set_time_limit(12m)
+  tab = visit()
+  tab.press("tab")
+  tab.press("space")
+  expect not tab.is_disabled("Undo")
+
+  for key in ["left", "+"] {
+    expect tab.is_disabled("See all of space")
+    tab.press_in(css("canvas"), key)
+    expect not tab.is_disabled("See all of space")
+    tab.press_in("See all of space", "enter")
+    wait(4s)
+  }
+}
