@@ -1,6 +1,6 @@
 import random
 import test_tabs { BrowserTab, css, wait }
-import ../visits { brightness, drag, foresee, jump_to, look, pixel_of, visit }
+import ../visits { brightness, drag, foresee, jump_to, look, pixel_of, tap, visit }
 
 with test_tabs
 
@@ -136,4 +136,51 @@ test "someone with only a keyboard can smudge the mist, and slide and zoom the v
     tab.press_in("See all of space", "enter")
     wait(4s)
   }
+}
+
+test "with each tool, Space does what a tap in the middle of the window does" {
+  set_time_limit(12m)
+  tab = visit()
+  tab.click("Fresh mist")
+  for tool in ["Gather", "Spread", "Thumb"] {
+    tab.click(tool)
+    tap(tab, (500, 350))
+    look(tab)
+    tapped = line_brightness(tab, 460, 350)
+    tab.click("Undo")
+    tab.press_in(css("canvas"), "space")
+    look(tab)
+    expect line_brightness(tab, 460, 350) == tapped
+    tab.click("Undo")
+  }
+}
+
+test "holding Space draws along the way that the arrows go, until it's let go" {
+  set_time_limit(12m)
+  tab = visit()
+  tab.click("Fresh mist")
+  look(tab)
+  before = [340, 520].map(x => line_brightness(tab, x, 350))
+
+  // Each press slides the view by 17.5 pixels.
+  tab.focus(css("canvas"))
+  tab.key_down("space")
+  for _ in 0..6 { tab.press("right") }
+  tab.key_up("space")
+  for _ in 0..16 { tab.press("left") }
+  for _ in 0..10 { tab.press("right") }
+  look(tab)
+  expect (line_brightness(tab, 340, 350) - before[0]).abs() < 5
+  expect line_brightness(tab, 520, 350) > before[1] + 30
+}
+
+test "Space chooses the knot that has been slid to the middle" {
+  set_time_limit(12m)
+  knot = foresee(30).1.knots.max_by(it => it.size) else panic("no knots")
+  tab = visit()
+  jump_to(tab, 30)
+  drag(tab, pixel_of(knot.center, 30), (500, 350))
+  tab.press_in(css("canvas"), "space")
+  wait(1s)
+  expect tab.texts(css(".knot p")).map(text => text.cut(' ').0.to_int()) == [knot.size]
 }
