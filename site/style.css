@@ -23,6 +23,9 @@ main {
 }
 canvas { cursor: grab; }
 canvas.smudging { cursor: crosshair; }
+/* This marks where Space will touch. */
+.crosshair { display: none; position: fixed; inset: calc(50% - 0.7rem); border: 2px solid #ffe3bd; border-radius: 50%; }
+canvas:focus-visible + .crosshair { display: block; }
 canvas, .panel, .help, .floating-panel, dialog { pointer-events: auto; }
 
 main > header {

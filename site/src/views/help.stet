@@ -53,6 +53,9 @@ pub view Help() {
       <p>
         "Here, a knot is a crowd of specks that are linked by close neighbors. A ring spreads when two knots merge. Drag to slide space through its own edges, and pinch or scroll to look closer."
       </p>
+      <p>
+        "With a keyboard, Tab to the sky. The arrows slide it, + and − zoom, and Space touches it at the mark in the middle. Hold Space to draw."
+      </p>
       <shortcuts.Sheet commands={commands}/>
       <footer>
         <button on.click={tour.start()}>"Watch the tour"</button>

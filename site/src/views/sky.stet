@@ -1,4 +1,5 @@
-// The canvas, and what touching it does.
+// The canvas, and what touching it does. The keyboard has a finger too, in the middle of the
+// window.
 import browser
 import shading { Vec2, vec2 }
 import extra/gestures
@@ -11,6 +12,10 @@ import ../state/tracing
 // A touch may miss a knot by this many pixels.
 const touch_reach = 24.0
 
+// Neither a real pointer nor the tour's has this id.
+const keyboard_finger = -2
+const middle: Vec2 = vec2(0.5, 0.5)
+
 pub var canvas: HTMLCanvasElement? = none
 
 var pointers = gestures.Pointers.new()
@@ -19,7 +24,8 @@ live is_smudging = clock.is_at_start and easel.tool != :slide
 
 pub view Sky() {
   <canvas
-    role="img"
+    role="application"
+    tabindex="0"
     aria-label="A universe of glowing matter"
     class.smudging={@is_smudging}
     on.mount={@canvas = element}
@@ -28,7 +34,11 @@ pub view Sky() {
     on.pointerup={lift(event)}
     on.pointercancel={cancel(event)}
     on.wheel.prevent={steer(event, gestures.wheel(event, always_zooms: true))}
+    on.keydown={press_key(event)}
+    on.keyup={if event.key == " " { easel.lift(keyboard_finger) }}
+    on.blur={easel.lift(keyboard_finger)}
   ></canvas>
+  <div class="crosshair"></div>
 }
 
 fn press(event: PointerEvent) {
@@ -56,6 +66,25 @@ fn cancel(event: PointerEvent) {
 fn steer(event: PointerEvent, motion: gestures.Motion) {
   to = uv_of(event, motion.x, motion.y)
   camera.follow_gesture(to - uv_of(event, motion.dx, motion.dy), to, F32(motion.scale))
+}
+
+fn press_key(event: KeyEvent) {
+  if event.key == " " and not event.repeat { touch_middle() }
+  motion = gestures.key(event, 1.0, 1.0) else return
+
+  // An arrow moves by about a fingertip, which is fine enough to draw with.
+  size = camera.lens.size
+  step = vec2(F32(motion.dx), F32(motion.dy)) * min(size.x, size.y) / 4 / size
+  camera.follow_gesture(middle - step, middle, F32(motion.scale))
+  if @is_smudging { easel.drag(keyboard_finger, camera.lens.center) }
+}
+
+fn touch_middle() {
+  if @is_smudging {
+    easel.press(keyboard_finger, camera.lens.center)
+  } else if not clock.is_at_start {
+    tracing.touch(camera.lens.center, camera.lens.size.y / 30)
+  }
 }
 
 fn place_of(event: PointerEvent) -> Vec2 { camera.lens.place_at(uv_of(event, event.x, event.y)) }
