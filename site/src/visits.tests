@@ -1,6 +1,6 @@
 // Steps that the page's tests share. The GPU in a test takes about a second for each frame, so it
 // only draws when a test asks to look.
-import shading { Vec2 }
+import shading { Vec2, vec2 }
 import test_tabs { BrowserTab, TestColor, css, open_blank_tab, wait }
 import ./history/history { History }
 import ./history/snapshot { Snapshot }
@@ -71,5 +71,22 @@ pub fn pixel_of(place: Vec2, tick: Int) -> (Int, Int) {
     (350 + (place.y - 128) * scale).to_int_clamped(),
   )
 }
+
+// Where a place is drawn when so many cells across and down are fitted into a window. They have 4%
+// to spare today.
+pub fn fitted_pixel_of(
+  place: Vec2,
+  tick: Int,
+  window: (Int, Int),
+  extent: Vec2 = vec2(512, 256),
+) -> (Int, Int) {
+  size = vec2(F32(window.0), F32(window.1))
+  scale = min(size.x / extent.x, size.y / extent.y) / 1.04 * (780 + 360 * F32(tick) / 160) / 1140
+  pixel = size / 2 + (place - vec2(256, 128)) * scale
+  (pixel.x.floor().to_int_clamped(), pixel.y.floor().to_int_clamped())
+}
+
+// Today's largest knot, which has 1,013 specks.
+pub const isena: Vec2 = vec2(493.8, 228.6)
 
 pub fn tap(tab: BrowserTab, at: (Int, Int)) { drag(tab, at, at) }
