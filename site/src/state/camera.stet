@@ -23,6 +23,9 @@ pub live lens = Lens {
 
 pub live shows_all = @goal.zoom == 1 and shortest(@goal.center - space_size / 2).length() < 1
 
+// The visitor is never told that they see all of space when they don't.
+tested claim if @shows_all { @lens.size.x >= 512 and @lens.size.y >= 256 }
+
 pub fn resize(new_aspect: F32) { @aspect = new_aspect }
 
 fn glide_to(place: Vec2, zoom: F32) {

@@ -1,6 +1,7 @@
+import random
 import test_tabs { BrowserTab, css, wait }
 import ../physics/expansion { today }
-import ../visits { brightness, fitted_pixel_of, isena, jump_to, look, tap, visit }
+import ../visits { brightness, drag, fitted_pixel_of, isena, jump_to, look, tap, visit }
 
 with test_tabs
 
@@ -45,4 +46,40 @@ test "on a large screen, all of today's space can be seen, and its largest knot 
   expect_all_of_space(tab, window, today)
   tap(tab, fitted_pixel_of(isena, today, window))
   expect_card_of_isena(tab)
+}
+
+// Each side is from 200 to 2,000 pixels.
+fn resize_at_random(tab: BrowserTab, edit rng: random.Rng) {
+  tab.resize(200 + rng.below(1801), 200 + rng.below(1801))
+}
+
+// The camera's claim is tried at every frame of this, so a disabled button means all of space.
+test "from any view, in any window, all of space can be seen, and stays till the view is moved" {
+  set_time_limit(12m)
+  var rng = random.new(1)
+  tab = visit()
+  for _ in 0..12 {
+    for _ in 0..5 {
+      match rng.below(4) {
+        0 => resize_at_random(tab, edit rng)
+        1 => tab.type("Time", "{rng.below(today + 1)}")
+        else => tab.press_in(css("canvas"), ["left", "up", "+", "-", "k", "escape"][rng.below(6)])
+      }
+
+      wait(250ms)
+    }
+
+    if tab.is_enabled(see_all) { tab.press_in(see_all, "enter") } else { continue }
+    wait(3s)
+    for _ in 0..8 {
+      match rng.below(3) {
+        0 => resize_at_random(tab, edit rng)
+        1 => tab.type("Time", "{[0, rng.below(today), today][rng.below(3)]}")
+        else => tab.press_in(css("canvas"), ["-", "escape", "p", "b"][rng.below(4)])
+      }
+
+      wait(250ms)
+      expect tab.is_disabled(see_all)
+    }
+  }
 }
