@@ -27,3 +27,8 @@ pub fn Lens.uv_of(self, offset: Vec2) -> Vec2 { offset / @size + 0.5 }
 
 // The place that's drawn at a point of the window. It may be past an edge of space.
 pub fn Lens.place_at(self, uv: Vec2) -> Vec2 { @center + (uv - 0.5) * @size }
+
+pub fn Lens.holds_all_of_space(self) -> Bool {
+  needed = space_size + @offset_of(space_size / 2).abs() * 2
+  needed.x <= @size.x and needed.y <= @size.y
+}

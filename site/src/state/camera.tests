@@ -1,11 +1,14 @@
 import random
 import test_tabs { BrowserTab, css, wait }
 import ../physics/expansion { today }
-import ../visits { brightness, drag, fitted_pixel_of, isena, jump_to, look, tap, visit }
+import ../visits {
+  brightness, fitted_pixel_of, foresee, isena, jump_to, look, pixel_of, tap, visit,
+}
 
 with test_tabs
 
 const see_all = "See all of space"
+const phone = (390, 800)
 
 fn ask_for_all(tab: BrowserTab) {
   if tab.is_enabled(see_all) { tab.click(see_all) }
@@ -46,6 +49,97 @@ test "on a large screen, all of today's space can be seen, and its largest knot 
   expect_all_of_space(tab, window, today)
   tap(tab, fitted_pixel_of(isena, today, window))
   expect_card_of_isena(tab)
+}
+
+test "on a phone, all of space stays in view as it swells, as the window turns, and after a knot" {
+  set_time_limit(12m)
+  tab = visit(phone.0, phone.1)
+  jump_to(tab, 20)
+  ask_for_all(tab)
+  for tick in [0, 80, today] {
+    jump_to(tab, tick)
+    expect_all_of_space(tab, phone, tick)
+    expect tab.is_disabled(see_all)
+  }
+
+  for window in [(800, 390), (2000, 500)] {
+    tab.resize(window.0, window.1)
+    expect_all_of_space(tab, window, today)
+    expect tab.is_disabled(see_all)
+  }
+
+  tab.press("k")
+  expect_card_of_isena(tab)
+  expect tab.is_enabled(see_all)
+  tab.click("Let go")
+  wait(4s)
+  expect_all_of_space(tab, (2000, 500), today)
+  expect tab.is_disabled(see_all)
+}
+
+test "the minus key zooms out as far as the button does, and no farther" {
+  set_time_limit(12m)
+  tab = visit(phone.0, phone.1)
+  jump_to(tab, today)
+  for _ in 0..20 { tab.press_in(css("canvas"), "-") }
+  expect_all_of_space(tab, phone, today)
+
+  // On its side, the phone needn't be so far out.
+  tab.resize(800, 390)
+  expect_all_of_space(tab, (800, 390), today)
+}
+
+test "the wheel and a pinch zoom out as far as the button does" {
+  set_time_limit(12m)
+  tab = visit(phone.0, phone.1, has_touch: true)
+  for _ in 0..20 { tab.scroll_by(css("canvas"), 0.0, 100.0) }
+  expect_all_of_space(tab, phone, 0)
+
+  for _ in 0..5 { tab.scroll_by(css("canvas"), 0.0, -100.0) }
+  tab.click("Slide")
+  tab.finger_down(css("canvas"), 195.0, 250.0, finger: 1)
+  tab.finger_down(css("canvas"), 195.0, 550.0, finger: 2)
+  tab.finger_move(css("canvas"), 195.0, 390.0, finger: 1)
+  tab.finger_move(css("canvas"), 195.0, 410.0, finger: 2)
+  expect_all_of_space(tab, phone, 0)
+}
+
+test "letting go of a knot returns to the opening view, or to all of space once that's been asked for" {
+  set_time_limit(12m)
+  knot = foresee(60).1.knots.max_by(it => it.size) else panic("no knots")
+  tab = visit()
+  jump_to(tab, 60)
+  choose_and_let_go(tab)
+  look(tab)
+  (x, y) = pixel_of(knot.center, 60)
+  expect brightness(tab, x, y) > 600
+
+  // Sliding and zooming to find a knot doesn't take the request back.
+  tab.press_in(css("canvas"), "left")
+  ask_for_all(tab)
+  for key in ["left", "+"] { tab.press_in(css("canvas"), key) }
+  choose_and_let_go(tab)
+  expect_all_of_space(tab, (1000, 700), 60)
+  expect brightness(tab, x, y) < 600
+}
+
+fn choose_and_let_go(tab: BrowserTab) {
+  tab.press("k")
+  wait(2s)
+  tab.click("Let go")
+  wait(4s)
+}
+
+test "the tour neither asks for all of space, nor takes it away" {
+  set_time_limit(12m)
+  tab = visit(phone.0, phone.1)
+  for has_asked in [false, true] {
+    if has_asked { tab.press_in(see_all, "enter") }
+    tab.click("About this exhibit")
+    tab.click("Watch the tour")
+    wait(3s)
+    expect tab.is_disabled(see_all) == has_asked
+  }
 }
 
 // Each side is from 200 to 2,000 pixels.

@@ -37,7 +37,7 @@ task give_tour {
 
   challenge.choose(none)
   tracing.let_go()
-  camera.show_all()
+  camera.go_home()
   var has_drawn = false
   loop {
     for shape in Shape.all {

@@ -49,7 +49,7 @@ fn choose(cluster: Size) {
 }
 
 pub fn let_go() {
-  if @shown is not none { camera.show_all() }
+  if @shown is not none { camera.go_home() }
   (@wanted, @shown, @strength) = (none, none, 0)
 }
 

@@ -1,6 +1,6 @@
 import random
 import test_tabs { BrowserTab, css, wait }
-import ../visits { brightness, drag, foresee, jump_to, look, pixel_of, tap, visit }
+import ../visits { brightness, drag, fitted_pixel_of, foresee, jump_to, look, pixel_of, tap, visit }
 
 with test_tabs
 
@@ -70,7 +70,8 @@ test "a knot that's dragged out of one edge comes in at the opposite one, and th
   tab.click("See all of space")
   wait(4s)
   look(tab)
-  expect brightness(tab, x, y) > 600 and tab.is_disabled("See all of space")
+  (fitted_x, fitted_y) = fitted_pixel_of(largest.center, 60, (1000, 700))
+  expect brightness(tab, fitted_x, fitted_y) > 600 and tab.is_disabled("See all of space")
 }
 
 fn bright_points_around(tab: BrowserTab, x: Int, y: Int) -> Int {
