@@ -1,5 +1,6 @@
-import test_tabs { BrowserTab, css }
-import ../visits { color, jump_to, look, pixel_of, visit }
+import shading { vec2 }
+import test_tabs { BrowserTab, css, wait }
+import ../visits { color, fitted_pixel_of, jump_to, look, pixel_of, visit }
 
 with test_tabs
 
@@ -28,4 +29,23 @@ test "a visitor who follows the dotted heart grows one, and is told how well" {
   jump_to(tab, today)
   caption = tab.texts(css("hgroup p"))[0]
   expect (caption.strip_prefix("The web covers ")?.cut('%').0.to_int() else 0) >= 60
+}
+
+test "on a phone, all of the bow's dots are in the window at any age" {
+  set_time_limit(12m)
+  dots = Shape.bow.outline()
+  tab = visit(390, 800)
+  tab.click("Grow a shape")
+  tab.click("Bow")
+  wait(1s)
+  for tick in [0, 80, today] {
+    jump_to(tab, tick)
+    look(tab)
+    expect dots.count(dot => {
+      (x, y) = fitted_pixel_of(dot, tick, (390, 800), extent: vec2(300, 124))
+      0 <= x < 390 and 0 <= y < 800 and color(tab, x, y).g > max(color(tab, x, y).r, 180)
+    }) == 153
+  }
+
+  expect tab.texts(css("hgroup p"))[0].starts_with("The web covers 30% of the bow.")
 }
