@@ -2,6 +2,7 @@
 import shading { Vec2, clamp, exp, mix, vec2 }
 import ../picture/framing { opening_size, window_size, zoom_to_fit }
 import ../picture/lens { Lens, between, shortest, space_size }
+import ./challenge
 import ./clock
 
 const closest_zoom: F32 = 10
@@ -29,6 +30,13 @@ pub live shows_all = @detour is none and @lens.holds_all_of_space()
 
 // The visitor is never told that they see all of space when they don't.
 tested claim if @shows_all { @lens.size.x >= 512 and @lens.size.y >= 256 }
+
+// Once the camera has all but come home, each dot of the chosen shape is in the window.
+tested claim if @detour is none
+  and @aim.zoom < @home_zoom * 1.01
+  and @lens.offset_of(space_size / 2).length() < 1 {
+  challenge.outline.all(dot => (@lens.uv_of(@lens.offset_of(dot)) - 0.5).max_abs_component() < 0.5)
+}
 
 // The zoom doesn't glide here, since that would leave things outside the window for a while.
 pub fn resize(new_aspect: F32) {

@@ -49,3 +49,26 @@ test "on a phone, all of the bow's dots are in the window at any age" {
 
   expect tab.texts(css("hgroup p"))[0].starts_with("The web covers 30% of the bow.")
 }
+
+// The camera's claim about the dots is tried at every frame of this.
+test "every shape stays in a window of any shape, before a knot is chosen and after" {
+  set_time_limit(12m)
+  tab = visit()
+  for shape in Shape.all {
+    tab.resize(390, 800)
+    tab.click("Grow a shape")
+    tab.click(shape.label)
+    jump_to(tab, today)
+    for (width, height) in [(2000, 200), (800, 390), (700, 700), (600, 800), (200, 2000)] {
+      tab.resize(width, height)
+      wait(250ms)
+    }
+
+    tab.press("k")
+    wait(1s)
+    tab.click("Let go")
+    wait(3s)
+    expect tab.has_text(css("hgroup p"), "% of the {shape.name}.")
+    jump_to(tab, 0)
+  }
+}
