@@ -28,6 +28,13 @@ pub fn Shape.outline(self) -> List<Vec2> {
   points
 }
 
+// The size of the smallest box around the middle of space that has the whole outline in it.
+pub fn Shape.extent(self) -> Vec2 {
+  var reach: Vec2 = Vec2.zero()
+  for point in @outline() { reach = reach.max((point - vec2(columns, rows) / 2).abs()) }
+  reach * 2
+}
+
 // `along` runs from 0 to 1.
 fn Shape.point_at(self, along: F32) -> Vec2 {
   angle = along * tau

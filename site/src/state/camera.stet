@@ -19,10 +19,17 @@ var aim = Aim {}
 var detour: Aim? = none
 live goal = @detour else Aim { zoom: @home_zoom }
 
-// Home is the opening view, until the visitor asks for all of space.
+// Home is all of space once the visitor has asked for that. Till then it's the opening view, drawn
+// back if it has to be to show the chosen shape.
 var wants_all = false
 live farthest_zoom = zoom_to_fit(@aspect, space_size)
-live home_zoom = if @wants_all { @farthest_zoom } else { 1 }
+live home_zoom = if @wants_all {
+  @farthest_zoom
+} else if challenge.shape is some(shape) {
+  min(zoom_to_fit(@aspect, shape.extent()), 1)
+} else {
+  1
+}
 
 pub live lens = Lens { center: @aim.center, size: window_size(@aspect, @aim.zoom, clock.time) }
 

@@ -43,7 +43,11 @@ test "on a phone, all of the bow's dots are in the window at any age" {
     look(tab)
     expect dots.count(dot => {
       (x, y) = fitted_pixel_of(dot, tick, (390, 800), extent: vec2(300, 124))
-      0 <= x < 390 and 0 <= y < 800 and color(tab, x, y).g > max(color(tab, x, y).r, 180)
+      if not (0 <= x < 390 and 0 <= y < 800) { return false }
+
+      // A dot is tiny here, and a pixel's corner can be read as the next pixel.
+      seen = tab.color_at(css("canvas"), F64(x) + 0.5, F64(y) + 0.5)
+      seen.g > max(seen.r, 180)
     }) == 153
   }
 
