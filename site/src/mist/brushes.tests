@@ -22,3 +22,10 @@ test "a thumbprint has ridges and furrows" {
   expect outward.any(depth => depth > 500) and outward.any(depth => depth < -500)
   expect imprint.depths[cell_at(305, 128)] == 0
 }
+
+test "a thumbprint on the repeat above is the same as one in space itself" {
+  var inside = Imprint.blank(), above = Imprint.blank()
+  thumbprint(edit inside, vec2(200, 128), 70)
+  thumbprint(edit above, vec2(200, 128 - 256), 70)
+  expect above.depths[cell_at(215, 128)] == inside.depths[cell_at(215, 128)]
+}
