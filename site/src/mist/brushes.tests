@@ -29,3 +29,27 @@ test "a thumbprint on the repeat above is the same as one in space itself" {
   thumbprint(edit above, vec2(200, 128 - 256), 70)
   expect above.depths[cell_at(215, 128)] == inside.depths[cell_at(215, 128)]
 }
+
+type Laps = Int where -40 <= it <= 40
+
+// The place is in half cells, which floats hold exactly however many laps away it is.
+test "each tool makes the same mark on any repeat of space" (
+  x: u16,
+  y: u16,
+  across: Laps,
+  down: Laps,
+) {
+  place = vec2(F32(x % 1024), F32(y % 512)) / 2
+  marks = [place, place + vec2(F32(across * 512), F32(down * 256))].map(at => {
+    var imprint = Imprint.blank()
+    thumbprint(edit imprint, at, 30)
+    dab(edit imprint, at, 1)
+    stroke(edit imprint, at, at + vec2(20, 0), -1)
+    imprint.depths
+  })
+
+  expect List
+      .filled_by(512 * 256, cell => marks[0][cell] != marks[1][cell])
+      .count(differs => differs)
+    == 0
+}
