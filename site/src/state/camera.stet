@@ -23,6 +23,7 @@ live goal = @detour else Aim { zoom: @home_zoom }
 // back if it has to be to show the chosen shape.
 var wants_all = false
 live farthest_zoom = zoom_to_fit(@aspect, space_size)
+
 live home_zoom = if @wants_all {
   @farthest_zoom
 } else if challenge.shape is some(shape) {
@@ -40,8 +41,8 @@ tested claim if @shows_all { @lens.size.x >= 512 and @lens.size.y >= 256 }
 
 // Once the camera has all but come home, each dot of the chosen shape is in the window.
 tested claim if @detour is none
-  and @aim.zoom < @home_zoom * 1.01
-  and @lens.offset_of(space_size / 2).length() < 1 {
+    and @aim.zoom < @home_zoom * 1.01
+    and @lens.offset_of(space_size / 2).length() < 1 {
   challenge.outline.all(dot => (@lens.uv_of(@lens.offset_of(dot)) - 0.5).max_abs_component() < 0.5)
 }
 

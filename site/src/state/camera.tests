@@ -2,7 +2,7 @@ import random
 import test_tabs { BrowserTab, css, wait }
 import ../physics/expansion { today }
 import ../visits {
-  brightness, fitted_pixel_of, foresee, isena, jump_to, look, pixel_of, tap, visit,
+  brightness, drag, fitted_pixel_of, foresee, isena, jump_to, look, pixel_of, tap, visit,
 }
 
 with test_tabs
@@ -140,6 +140,61 @@ test "the tour neither asks for all of space, nor takes it away" {
     wait(3s)
     expect tab.is_disabled(see_all) == has_asked
   }
+}
+
+test "from far out, a knot can be touched on the dimmed repeats above and below" {
+  set_time_limit(12m)
+  tab = visit(phone.0, phone.1)
+  jump_to(tab, today)
+  ask_for_all(tab)
+  for laps in [-1, 1] {
+    tap(tab, fitted_pixel_of(isena + vec2(0, F32(laps * 256)), today, phone))
+    expect_card_of_isena(tab)
+    tab.click("Let go")
+    wait(4s)
+  }
+}
+
+test "from far out, a smudge on a repeat lands under the finger, and so in space itself" {
+  set_time_limit(12m)
+  tab = visit(phone.0, phone.1)
+  ask_for_all(tab)
+  look(tab)
+  before = [-206, 50, 100].map(y => brightness_along(tab, y))
+  drag(tab, fitted_pixel_of(vec2(30, -206), 0, phone), fitted_pixel_of(vec2(130, -206), 0, phone))
+  look(tab)
+  expect brightness_along(tab, -206) > before[0] + 10
+  expect brightness_along(tab, 50) > before[1] + 30
+  expect (brightness_along(tab, 100) - before[2]).abs() < 5
+}
+
+// The mean brightness of a row of the young mist, from its 40th cell to its 120th.
+fn brightness_along(tab: BrowserTab, row: Int) -> Int {
+  List
+      .filled_by(20, k => {
+        (x, y) = fitted_pixel_of(vec2(F32(40 + 4 * k), F32(row)), 0, phone)
+        brightness(tab, x, y)
+      })
+      .sum()
+    / 20
+}
+
+test "moving the view while a history is worked out changes neither it nor what a knot lights up" {
+  set_time_limit(12m)
+  tab = visit(phone.0, phone.1)
+  tab.click("Start the clock")
+  for _ in 0..5 {
+    for key in ["-", "left", "+", "+", "up"] {
+      tab.press_in(css("canvas"), key)
+      wait(1s)
+    }
+
+    ask_for_all(tab)
+  }
+
+  expect tab.texts(css(".census dd")) == ["131,072", "336", "84"]
+  for key in ["+", "left", "k"] { tab.press_in(css("canvas"), key) }
+  expect_card_of_isena(tab)
 }
 
 // Each side is from 200 to 2,000 pixels.
