@@ -190,3 +190,25 @@ test "matter moves smoothly between ticks" {
     [0, 1].map(half => List.filled_by(100, k => (rows[half + 1][k] - rows[half][k]).abs()).sum())
   expect changes[0] < 2 * changes[1] and changes[1] < 2 * changes[0]
 }
+
+// The brightness of the window's middle column or row, as a percentage of that of its neighbors.
+fn middle_against_neighbors(tab: BrowserTab, width: Int, height: Int, is_column: Bool) -> Int {
+  sums = [-1, 0, 1].map(
+    off => List
+      .filled_by(40, k => {
+        (x, y) = if is_column { (off, 2 * k - 39) } else { (2 * k - 39, off) }
+        seen = tab.color_at(css("canvas"), F64(width / 2 + x) + 0.5, F64(height / 2 + y) + 0.5)
+        seen.r + seen.g + seen.b
+      })
+      .sum()
+  )
+
+  sums[1] * 200 / (sums[0] + sums[2])
+}
+
+test "a window whose width is odd has no bright line down its middle" {
+  set_time_limit(12m)
+  tab = visit(391, 801)
+  look(tab)
+  expect middle_against_neighbors(tab, 391, 801, true) < 110
+}
