@@ -212,3 +212,20 @@ test "a window whose width is odd has no bright line down its middle" {
   look(tab)
   expect middle_against_neighbors(tab, 391, 801, true) < 110
 }
+
+test "the middle of the window is drawn like the rest, whether its sides are odd or even" {
+  set_time_limit(12m)
+  tab = visit()
+  var lines = List<(Int, Int, Bool)>()
+  for (width, height) in [(500, 256), (500, 257), (257, 500), (375, 667), (333, 333)] {
+    tab.resize(width, height)
+    look(tab)
+    for is_column in [true, false] {
+      if not (90 < middle_against_neighbors(tab, width, height, is_column) < 110) {
+        lines.push((width, height, is_column))
+      }
+    }
+  }
+
+  expect lines == []
+}
