@@ -1,7 +1,7 @@
 // Turns the matter's density into light. The young mist is the color of embers, and cools to blue
 // as space expands. Matter warms again where it piles up, through violet and gold to white.
 import graphics { Frame, Texture }
-import shading { Rgb, Rgba, Vec2, clamp, exp, log2, mix, rgb, sign, smoothstep, transparent, vec2 }
+import shading { Rgb, Rgba, Vec2, clamp, exp, log2, mix, rgb, smoothstep, transparent, vec2 }
 import ./lens { Lens, shortest, space_size }
 
 const night = rgb(0.001, 0.0015, 0.005)
@@ -50,9 +50,12 @@ fn smear(source: Texture, level: F32, uv: Vec2, stride: Vec2) -> Rgb {
 // texture at all of a place's nearest copies.
 fn wrapped_sample(texture: Texture, offset: Vec2, lens: Lens) -> Rgba {
   inside = shortest(offset)
+
+  // Even the very middle needs a lap to go, or it would be added twice.
+  lap = inside.map(along => if along < 0 { 1 } else { -1 }) * space_size
   var sum = transparent
   for k in 0..4 {
-    uv = lens.uv_of(inside - inside.map(sign) * space_size * vec2(F32(k % 2), F32(k / 2)))
+    uv = lens.uv_of(inside + lap * vec2(F32(k % 2), F32(k / 2)))
     if 0 <= uv.x <= 1 and 0 <= uv.y <= 1 { sum += texture.sample(uv) }
   }
 
