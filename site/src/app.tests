@@ -47,6 +47,26 @@ test "the clock plays, pauses, jumps and rewinds" {
   expect tab.value("Time") == "0"
 }
 
+test "the clock's button says what it will do" {
+  set_time_limit(12m)
+  button = css(".timeline .primary")
+  tab = visit()
+  expect tab.texts(button) == ["Start the clock"]
+  tab.click(button)
+  expect tab.texts(button) == ["Pause"]
+  wait(5s)
+  tab.click(button)
+  wait(1s)
+  expect tab.value("Time") == "20" and tab.texts(button) == ["Keep going"]
+  tab.click(button)
+  wait(1s)
+  expect tab.value("Time") == "24" and tab.texts(button) == ["Pause"]
+  jump_to(tab, 160)
+  expect tab.texts(button) == ["Watch again"]
+  jump_to(tab, 0)
+  expect tab.texts(button) == ["Start the clock"]
+}
+
 test "the picture comes back after the GPU is lost" {
   set_time_limit(12m)
   tab = visit()
@@ -95,7 +115,7 @@ test "knots are counted and ringed where they are, and a merger sends out a ripp
   merged = snapshot.knots.first_where(knot => knot.has_just_merged) else panic("no mergers")
   ripple_radius = (1.5 + F32(merged.size).sqrt() * 0.2) * 1.94
   expect not shows_circle(tab, merged.center, ripple_radius, tick)
-  tab.click("Start the clock")
+  tab.click("Keep going")
   look(tab)
   expect shows_circle(tab, merged.center, ripple_radius, tick + 2)
 }
@@ -135,7 +155,7 @@ test "touching a knot stops the clock and tints it, and touching a void lets it 
   knot = foresee(25).1.knots.max_by(it => it.size) else panic("no knots")
   tab = visit()
   jump_to(tab, 24)
-  tab.click("Start the clock")
+  tab.click("Keep going")
   wait(250ms)
   tap(tab, pixel_of(knot.center, 25))
   wait(3s)
@@ -177,7 +197,7 @@ test "matter moves smoothly between ticks" {
   // Close up, the matter's own motion is far greater than the swelling of space.
   for _ in 0..20 { tab.scroll_by(css("canvas"), 0.0, -100.0) }
   tab.set_frame_rate(8)
-  tab.click("Start the clock")
+  tab.click("Keep going")
   wait(500ms)
   tab.set_gpu_drawing(true)
   rows = List.filled_by(3, _ => {

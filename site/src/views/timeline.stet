@@ -24,7 +24,13 @@ pub view Timeline() {
         "Pause"
       } else {
         <Icon name={icons.play}/>
-        if clock.is_today { "Watch again" } else { "Start the clock" }
+        if clock.is_today {
+          "Watch again"
+        } else if clock.is_at_start {
+          "Start the clock"
+        } else {
+          "Keep going"
+        }
       }
     </button>
     <input
