@@ -87,6 +87,8 @@ dialog p { color: #e4e0f4; }
 .knot > * { flex: none; margin: 0; }
 .knot header { display: flex; align-items: center; justify-content: space-between; }
 .knot h2 { margin: 0; font: 400 1.4rem Georgia, "Times New Roman", serif; color: #5cf2d0; }
+.knot figcaption { display: flex; justify-content: space-between; font-size: 0.8rem; color: #b9b3d4; }
+.rivers { display: block; width: 100%; }
 .rivers polygon { fill: currentColor; stroke: currentColor; stroke-linejoin: round; }
 .knot small { color: #b9b3d4; }
 

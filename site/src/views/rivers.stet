@@ -3,6 +3,7 @@
 import shading { mix, smoothstep }
 import ../history/family { Branch }
 import ../picture/highlight
+import ./timeline { age_at }
 
 const chart_width: F32 = 280
 const widest_lane: F32 = 24
@@ -17,22 +18,32 @@ pub view Rivers(branches: [Branch], now: Int) {
   live layout = layout_of(branches)
   live height = @layout.lane_height * F32(branches.size)
 
-  <svg
-    class="rivers"
-    viewBox="0 0 {chart_width} {@height}"
-    role="img"
-    aria-label="How its knots grew and merged"
-  >
-    for lane, branch in reverse branches key branch.id {
-      hex = highlight.hex_of(branch.tint)
-      joined_lane = branches.find_where(other => other.id == branch.joins) else lane
-      <polygon
-        points={@layout.banks(branch, lane, joined_lane)}
-        style.color="rgb({hex >> 16} {(hex >> 8) & 255} {hex & 255})"
-      />
-    }
-    <line x1={@layout.x_of(now)} x2={@layout.x_of(now)} y1="0" y2={@height} stroke="white"/>
-  </svg>
+  <figure>
+    // The chart keeps its width when a small card squashes it, so that its ends stay over the ages.
+    <svg
+      class="rivers"
+      viewBox="0 0 {chart_width} {@height}"
+      preserveAspectRatio="none"
+      role="img"
+      aria-label="How its knots grew and merged"
+    >
+      for lane, branch in reverse branches key branch.id {
+        hex = highlight.hex_of(branch.tint)
+        joined_lane = branches.find_where(other => other.id == branch.joins) else lane
+        <polygon
+          points={@layout.banks(branch, lane, joined_lane)}
+          style.color="rgb({hex >> 16} {(hex >> 8) & 255} {hex & 255})"
+        />
+      }
+      <line x1={@layout.x_of(now)} x2={@layout.x_of(now)} y1="0" y2={@height} stroke="white"/>
+    </svg>
+
+    // The rivers rise from nothing, a tick before the first knot formed.
+    <figcaption>
+      <span>{age_at(@layout.first_tick + 1)}</span>
+      <span>{age_at(@layout.last_tick)}</span>
+    </figcaption>
+  </figure>
 }
 
 fn layout_of(branches: [Branch]) -> Layout {
