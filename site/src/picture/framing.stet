@@ -31,12 +31,12 @@ pub fn zoom_to_fit(aspect: F32, extent: Vec2) -> F32 {
 }
 
 pub proof fn what_is_fitted_stays_in_the_window(aspect: F32, extent: Vec2, time: F64) {
-  require 0.0001 <= aspect <= 10_000 and 0.0 <= time <= 160.0
+  require 0.0001 <= aspect <= 10_000 and 0.0 <= time <= F64(today)
   require 1 <= extent.x <= 512 and 1 <= extent.y <= 256
 
   spec size = window_size(aspect, zoom_to_fit(aspect, extent), time)
   claim extent.x <= size.x and extent.y <= size.y
 
   // It isn't fitted by making it tiny: today, it all but fills the window one way or the other.
-  claim if time == 160.0 { size.x <= extent.x * 1.05 or size.y <= extent.y * 1.05 }
+  claim if time == F64(today) { size.x <= extent.x * 1.05 or size.y <= extent.y * 1.05 }
 }

@@ -1,7 +1,7 @@
 // What the window looks at.
-import shading { Vec2, clamp, exp, mix, vec2 }
+import shading { Vec2, clamp, exp, mix }
 import ../picture/framing { opening_size, window_size, zoom_to_fit }
-import ../picture/lens { Lens, between, shortest, space_size }
+import ../picture/lens { Lens, between, space_size }
 import ./challenge
 import ./clock
 

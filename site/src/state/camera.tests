@@ -1,4 +1,5 @@
 import random
+import shading { vec2 }
 import test_tabs { BrowserTab, css, wait }
 import ../physics/expansion { today }
 import ../visits {
