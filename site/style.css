@@ -94,7 +94,10 @@ dialog p { color: #e4e0f4; }
 
 @media (max-width: 40rem) {
   .knot { gap: 0.3rem; width: 100%; padding-block: 0.5rem; font-size: 0.85rem; }
-  .knot small, main:has(.knot) > header { display: none; }
+  /* A card takes the heading's place, apart from the caption about a shape. */
+  .knot small, main:has(.knot) :is(h1, .census, .help) { display: none; }
+  main:has(.knot) > header:not(.has-shape) { display: none; }
+  main:has(.knot) hgroup { font-size: 0.85rem; }
   .rivers { max-height: 3.5rem; }
   h1 { font-size: 1.25rem; }
   main > header { flex-wrap: wrap; gap: 0.4rem; }

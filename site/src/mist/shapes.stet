@@ -1,13 +1,9 @@
-// Shapes to try to grow, and how well the web has followed one.
+// Shapes to try to grow.
 import math { tau }
 import shading { Vec2, cos, direction, floor, fract, sin, vec2 }
-import ../history/snapshot { unpack }
-import ../rules/space { cell_at, columns, rows }
+import ../rules/space { columns, rows }
 
 const point_spacing: F32 = 5
-
-// The web covers a point if there's more matter than the mean within this many cells of it.
-const leeway = 4
 
 pub table Shape | label: Str {
   heart         | "Heart"
@@ -53,25 +49,4 @@ fn Shape.point_at(self, along: F32) -> Vec2 {
 fn star_corner(number: F32) -> Vec2 {
   radius: F32 = if fract(number / 2) == 0 { 100 } else { 48 }
   direction((number / 10 - 0.25) * tau) * radius + vec2(0, 8)
-}
-
-// How much of the outline these specks cover, in percent.
-pub fn Shape.coverage(self, places: [u32]) -> Int {
-  var counts = List.filled(columns * rows, 0)
-  for packed in places { counts[cell_of(unpack(packed), 0, 0)] += 1 }
-  points = @outline()
-  points.count(point => is_crowded(point, counts)) * 100 / points.size
-}
-
-fn is_crowded(point: Vec2, counts: [Int]) -> Bool {
-  var excess = 0
-  for down in -leeway..=leeway {
-    for across in -leeway..=leeway { excess += counts[cell_of(point, across, down)] - 1 }
-  }
-
-  excess > 0
-}
-
-fn cell_of(place: Vec2, across: Int, down: Int) -> Size {
-  cell_at(place.x.to_int_clamped() + across, place.y.to_int_clamped() + down)
 }

@@ -6,13 +6,14 @@ import ../rules/imprint { Imprint }
 import ../rules/matter { Matter }
 import ./brushes
 import ./mist { Rippler }
+import ./score { Score }
 
 fn coverage_after_stroke(shape: Shape, depth: F32) -> Int {
   var imprint = Imprint.blank(), at = shape.outline()[0]
   for point in shape.outline() { at = brushes.stroke(edit imprint, at, point, depth) }
   var universe = Universe(Rippler(2).ripples(imprint), Gravity())
   for _ in 0..today { universe.advance() }
-  shape.coverage(universe.matter.places.map(pack))
+  Score(shape, universe.matter.places.map(pack)).percent()
 }
 
 test "one stroke along a shape grows most of it" {
@@ -23,5 +24,5 @@ test "one stroke along a shape grows most of it" {
 test "chance alone covers little of a shape, and even matter none of it" {
   set_time_limit(5m)
   expect coverage_after_stroke(:heart, 0) < 40
-  expect Shape.heart.coverage(Matter.even().places.map(pack)) == 0
+  expect Score(:heart, Matter.even().places.map(pack)).covered() == 0
 }

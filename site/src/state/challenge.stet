@@ -1,5 +1,6 @@
 // The shape that the visitor is trying to grow, if any.
 import shading { Vec2 }
+import ../mist/score { Score }
 import ../mist/shapes { Shape }
 import ../physics/expansion { today }
 import ./cosmos
@@ -8,9 +9,9 @@ pub var shape: Shape? = none
 
 pub live outline: List<Vec2> = @shape?.outline() else []
 
-// How much of the shape today's web covers, in percent.
-pub live score: Int? = if @shape is some(aim) and cosmos.snapshots.get(today) is some(last) {
-  aim.coverage(last.places)
+// Which of the shape's dots today's web covers.
+pub live score: Score? = if @shape is some(aim) and cosmos.snapshots.get(today) is some(last) {
+  Score(aim, last.places)
 } else {
   none
 }

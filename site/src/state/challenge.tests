@@ -51,7 +51,16 @@ test "on a phone, all of the bow's dots are in the window at any age" {
     }) == 153
   }
 
-  expect tab.texts(css("hgroup p"))[0].starts_with("The web covers 30% of the bow.")
+  verdict = "The web covers 30% of the bow, 46 of its 153 dots."
+  expect tab.texts(css("hgroup p"))[0].starts_with(verdict)
+
+  // The score can still be read when a card is open.
+  tab.press("k")
+  wait(1s)
+  (caption, card) = (tab.bounding_box(css("hgroup p")), tab.bounding_box(css(".knot")))
+  expect tab.screen().contains(verdict) and caption.height >= 12.0
+  expect 0.0 <= caption.y and caption.y + caption.height <= card.y
+  expect 0.0 <= caption.x and caption.x + caption.width <= 390.0
 }
 
 // The camera's claim about the dots is tried at every frame of this.
@@ -72,7 +81,7 @@ test "every shape stays in a window of any shape, before a knot is chosen and af
     wait(1s)
     tab.click("Let go")
     wait(3s)
-    expect tab.has_text(css("hgroup p"), "% of the {shape.name}.")
+    expect tab.has_text(css("hgroup p"), "% of the {shape.name}, ")
     jump_to(tab, 0)
   }
 }

@@ -6,7 +6,7 @@ import ../state/cosmos
 import ./help { Help }
 
 pub view Heading() {
-  <header>
+  <header class.has-shape={challenge.shape is not none}>
     <hgroup>
       <h1>"Thumbprint on the Universe"</h1>
       <p role="status">{caption()}</p>
@@ -27,7 +27,8 @@ fn caption() -> Text {
   if clock.tick == 0 {
     "Gather the mist along the dotted {shape.name}, then start the clock."
   } else if clock.is_today and challenge.score is some(score) {
-    "The web covers {score}% of the {shape.name}. Touch a knot to see where it came from."
+    count = "{score.covered()} of its {score.dots.size} dots"
+    "The web covers {score.percent()}% of the {shape.name}, {count}. Touch a knot to see where it came from."
   } else {
     caption_at(clock.tick)
   }
