@@ -5,6 +5,7 @@ import test_tabs { BrowserTab, TestColor, css, open_blank_tab, wait }
 import ./history/history { History }
 import ./history/snapshot { Snapshot }
 import ./mist/mist { Mist }
+import ./mist/shapes { Shape }
 
 pub fn visit(width: Int = 1000, height: Int = 700, has_touch: Bool = false) -> BrowserTab {
   tab = open_blank_tab()
@@ -90,3 +91,36 @@ pub fn fitted_pixel_of(
 pub const isena: Vec2 = vec2(493.8, 228.6)
 
 pub fn tap(tab: BrowserTab, at: (Int, Int)) { drag(tab, at, at) }
+
+pub fn choose_shape(tab: BrowserTab, label: Str) {
+  tab.click("Grow a shape")
+  tab.click(label)
+}
+
+pub fn caption(tab: BrowserTab) -> Text { tab.texts(css("hgroup p"))[0] }
+
+// A pixel's corner can be read as the next pixel, which matters for something as small as a dot.
+pub fn exact_color(tab: BrowserTab, at: (Int, Int)) -> TestColor {
+  tab.color_at(css("canvas"), F64(at.0) + 0.5, F64(at.1) + 0.5)
+}
+
+pub type DotLook = plain | covered | missed
+
+// In the middle, a covered dot is deep mint and a plain one is pale. A missed one has red around it.
+pub fn dot_look(tab: BrowserTab, at: (Int, Int)) -> DotLook? {
+  middle = exact_color(tab, at)
+  if middle.g > max(middle.r + 110, 200) { return :covered }
+  if middle.g > max(middle.r + 20, 180) { return :plain }
+  for away in [3, 2, 4] {
+    for (across, down) in [(away, 0), (-away, 0), (0, away), (0, -away)] {
+      seen = exact_color(tab, (at.0 + across, at.1 + down))
+      if seen.r > 200 and max(seen.g, seen.b) < 115 { return :missed }
+    }
+  }
+
+  none
+}
+
+pub fn dot_looks(tab: BrowserTab, shape: Shape, tick: Int) -> List<DotLook?> {
+  shape.outline().map(dot => dot_look(tab, pixel_of(dot, tick)))
+}

@@ -4,11 +4,13 @@ import gpu
 import graphics { Frame, Sampler, Texture }
 import shading { Vec2, black, exp, transparent }
 import ../history/snapshot { Snapshot, unpack }
+import ../mist/score { Dot }
 import ../rules/matter { speck_count }
 import ../state/tracing { Choice, Trace }
 import ./glow { Densities }
 import ./highlight { Highlight }
 import ./lens { Lens, between }
+import ./marks
 import ./rings { Ring }
 import ./specks
 
@@ -20,6 +22,7 @@ pub data Scene {
   earlier: Frozen<Snapshot>,
   later: Frozen<Snapshot>,
   rings: List<Ring>,
+  scored_dots: List<Dot> = [],
   traced: Trace?,
   highlight_strength: F32,
 }
@@ -68,6 +71,7 @@ pub fn Painter.draw(edit self, canvas: HTMLCanvasElement, scene: Scene) {
     }
 
     rings.draw(edit pass, scene.rings, lens, hairline)
+    marks.draw(edit pass, scene.scored_dots, lens, hairline)
   })
 }
 

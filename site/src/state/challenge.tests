@@ -1,6 +1,10 @@
-import shading { vec2 }
+import shading { floor, vec2 }
 import test_tabs { BrowserTab, css, wait }
-import ../visits { color, fitted_pixel_of, jump_to, look, pixel_of, visit }
+import ../history/snapshot { unpack }
+import ../visits {
+  DotLook, choose_shape, color, dot_look, dot_looks, exact_color, fitted_pixel_of, foresee, jump_to,
+  look, pixel_of, visit,
+}
 
 with test_tabs
 
@@ -41,14 +45,11 @@ test "on a phone, all of the bow's dots are in the window at any age" {
   for tick in [0, 80, today] {
     jump_to(tab, tick)
     look(tab)
-    expect dots.count(dot => {
-      (x, y) = fitted_pixel_of(dot, tick, (390, 800), extent: vec2(300, 124))
-      if not (0 <= x < 390 and 0 <= y < 800) { return false }
-
-      // A dot is tiny here, and a pixel's corner can be read as the next pixel.
-      seen = tab.color_at(css("canvas"), F64(x) + 0.5, F64(y) + 0.5)
-      seen.g > max(seen.r, 180)
-    }) == 153
+    pixels = dots.map(dot => fitted_pixel_of(dot, tick, (390, 800), extent: vec2(300, 124)))
+    expect pixels.all(((x, y)) => 0 <= x < 390 and 0 <= y < 800)
+    looks = pixels.map(pixel => dot_look(tab, pixel))
+    expect DotLook.all.map(kind => looks.count(seen => seen == kind))
+      == if tick == today { [0, 46, 107] } else { [153, 0, 0] }
   }
 
   verdict = "The web covers 30% of the bow, 46 of its 153 dots."
@@ -83,5 +84,27 @@ test "every shape stays in a window of any shape, before a knot is chosen and af
     wait(3s)
     expect tab.has_text(css("hgroup p"), "% of the {shape.name}, ")
     jump_to(tab, 0)
+  }
+}
+
+test "today, a dot is a disc if the web covers it, and a ring if it doesn't" {
+  set_time_limit(12m)
+  places = foresee(today).1.places.map(unpack)
+  tab = visit()
+  choose_shape(tab, "Bow")
+  jump_to(tab, today - 1)
+  look(tab)
+  expect dot_looks(tab, :bow, today - 1).count(seen => seen == :plain) == 153
+
+  jump_to(tab, today)
+  look(tab)
+  looks = dot_looks(tab, :bow, today)
+  expect looks.count(seen => seen == :covered) == 46
+  for k, dot in Shape.bow.outline() {
+    near = places.count(place => (place.map(floor) - dot.map(floor)).max_abs_component() <= 4)
+    expect looks[k] == if near > 81 { :covered } else { :missed }
+
+    // Its form tells without its color, since only a disc is bright in the middle.
+    expect (exact_color(tab, pixel_of(dot, today)).g > 150) == (near > 81)
   }
 }

@@ -14,7 +14,8 @@ pub fn current() -> Scene? {
   later = try cosmos.snapshots.get(clock.time.ceil().to_int_clamped())
   var marks = rings.around_knots(earlier.knots, later.knots, F32(clock.time - F64(tick)))
   if clock.is_playing { marks.append(merger_ripples(tick)) }
-  marks.append(challenge.outline.map(rings.guide_dot))
+  scored_dots = if clock.is_today and challenge.score is some(score) { score.dots } else { [] }
+  if scored_dots.is_empty() { marks.append(challenge.outline.map(rings.guide_dot)) }
 
   Scene {
     lens: camera.lens,
@@ -23,6 +24,7 @@ pub fn current() -> Scene? {
     earlier,
     later,
     rings: marks,
+    scored_dots,
     traced: tracing.shown,
     highlight_strength: tracing.strength,
   }
