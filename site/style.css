@@ -26,7 +26,7 @@ canvas.smudging { cursor: crosshair; }
 /* This marks where Space will touch. */
 .crosshair { display: none; position: fixed; inset: calc(50% - 0.7rem); border: 2px solid #ffe3bd; border-radius: 50%; }
 canvas:focus-visible + .crosshair { display: block; }
-canvas, .panel, .help, .floating-panel, dialog { pointer-events: auto; }
+canvas, .panel, .help, .tries, .floating-panel, dialog { pointer-events: auto; }
 
 main > header {
   display: flex;
@@ -45,6 +45,13 @@ hgroup p { margin: 0; color: #d5d0ea; }
 .census div { display: flex; flex-direction: column-reverse; justify-content: flex-end; min-width: 2.6rem; }
 .census dt { font-size: 0.8rem; color: #b9b3d4; }
 .census dd { margin: 0; font-size: 1.3rem; line-height: 1.3; font-variant-numeric: tabular-nums; }
+
+.tries { flex: none; align-self: flex-start; margin-top: 0.5rem; }
+.try-list { text-shadow: none; }
+.try-list [role="menuitem"] { gap: 0.8rem; height: auto; padding: 0.3rem 0.5rem; }
+.try-list .which, .try-list .how-well { display: grid; line-height: 1.3; }
+.try-list .which small { color: #b9b3d4; }
+.try-list .how-well { justify-items: end; margin-left: auto; font-variant-numeric: tabular-nums; }
 
 main > footer {
   display: flex;
@@ -94,10 +101,14 @@ dialog p { color: #e4e0f4; }
 
 @media (max-width: 40rem) {
   .knot { gap: 0.3rem; width: 100%; padding-block: 0.5rem; font-size: 0.85rem; }
-  /* A card takes the heading's place, apart from the caption about a shape. */
-  .knot small, main:has(.knot) :is(h1, .census, .help) { display: none; }
-  main:has(.knot) > header:not(.has-shape) { display: none; }
-  main:has(.knot) hgroup { font-size: 0.85rem; }
+  /* A card takes the heading's place, apart from the caption about a shape, and the tries. */
+  .knot small, main:has(.knot) :is(h1, .census, .help, header:not(.has-shape) hgroup) { display: none; }
+  main:has(.knot) > header:not(.has-shape, :has(.tries)) { display: none; }
+  main:has(.knot) hgroup { flex-basis: 0; font-size: 0.85rem; }
+  .tries { margin: 0 0 0 auto; }
+  /* The top corner is the one place that no shape reaches. */
+  main:not(:has(.knot)) .tries { position: absolute; top: 0.7rem; right: 1.25rem; }
+  header:has(.tries) h1 { margin-right: 5rem; }
   .rivers { max-height: 3.5rem; }
   h1 { font-size: 1.25rem; }
   main > header { flex-wrap: wrap; gap: 0.4rem; }

@@ -1,7 +1,7 @@
 // Steps that the page's tests share. The GPU in a test takes about a second for each frame, so it
 // only draws when a test asks to look.
 import shading { Vec2, vec2 }
-import test_tabs { BrowserTab, TestColor, css, open_blank_tab, wait }
+import test_tabs { BrowserTab, TestColor, css, open_blank_tab, role, wait }
 import ./history/history { History }
 import ./history/snapshot { Snapshot }
 import ./mist/mist { Mist }
@@ -97,6 +97,38 @@ pub fn choose_shape(tab: BrowserTab, label: Str) {
   tab.click(label)
 }
 
+pub fn draw_along(tab: BrowserTab, points: [Vec2]) {
+  for k in 0..points.size by 2 {
+    (x, y) = pixel_of(points[k], 0)
+    tab.point_at(css("canvas"), F64(x), F64(y))
+    if k == 0 { tab.pointer_down() }
+  }
+
+  tab.pointer_up()
+}
+
+// Goes from the start to today with a shape chosen, and back.
+pub fn try_at(tab: BrowserTab, label: Str) -> ignorable Text {
+  choose_shape(tab, label)
+  jump_to(tab, 160)
+  verdict = caption(tab)
+  jump_to(tab, 0)
+  verdict
+}
+
+// Opens the list, reads it and closes it.
+pub fn listed_tries(tab: BrowserTab) -> List<Text> {
+  tab.click("Tries")
+  rows = tab.texts(role(:menuitem))
+  tab.press("escape")
+  rows
+}
+
+pub fn choose_try(tab: BrowserTab, number: Int) {
+  tab.click("Tries")
+  tab.click(css(".try-list small", text: "Try {number}"))
+}
+
 pub fn caption(tab: BrowserTab) -> Text { tab.texts(css("hgroup p"))[0] }
 
 // A pixel's corner can be read as the next pixel, which matters for something as small as a dot.
@@ -106,7 +138,8 @@ pub fn exact_color(tab: BrowserTab, at: (Int, Int)) -> TestColor {
 
 pub type DotLook = plain | covered | missed
 
-// In the middle, a covered dot is deep mint and a plain one is pale. A missed one has red around it.
+// In the middle, a covered dot is deep mint and a plain one is pale. A missed one has red around
+// it.
 pub fn dot_look(tab: BrowserTab, at: (Int, Int)) -> DotLook? {
   middle = exact_color(tab, at)
   if middle.g > max(middle.r + 110, 200) { return :covered }

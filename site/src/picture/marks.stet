@@ -27,7 +27,11 @@ pub fn draw(edit pass: RenderPass, dots: [Dot], lens: Lens, hairline: F32) {
       mark => Quad.square(lens.offset_of(mark.dot.place), mark.radius + margin),
       (pixel, mark) => {
         distance = (pixel.uv * 2 - 1).length() * (mark.radius + margin)
-        if is_edge { edge(distance - mark.radius, hairline) } else { mark.color(distance, hairline) }
+        if is_edge {
+          edge(distance - mark.radius, hairline)
+        } else {
+          mark.color(distance, hairline)
+        }
       },
     )
   }
@@ -38,14 +42,19 @@ fn radius_of(dot: Dot, dots: [Dot], hairline: F32) -> F32 {
   var radius = clamp(usual_radius, hairline * 1.6, hairline * 5)
   if not dot.is_covered { return radius }
   for other in dots {
-    if not other.is_covered { radius = min(radius, (other.place - dot.place).length() * 0.6) }
+    if not other.is_covered {
+      radius = min(radius, (other.place - dot.place).length() * 0.6)
+    }
   }
 
   max(radius, hairline)
 }
 
 fn Mark.color(self, distance: F32, hairline: F32) -> Rgba {
-  if @dot.is_covered { return covered_color.with_alpha(coverage(distance - @radius, hairline)) }
+  if @dot.is_covered {
+    return covered_color.with_alpha(coverage(distance - @radius, hairline))
+  }
+
   missed_color.with_alpha(coverage(max(distance - @radius, @radius * 0.62 - distance), hairline))
 }
 

@@ -1,22 +1,12 @@
 import shading { floor, vec2 }
-import test_tabs { BrowserTab, css, wait }
+import test_tabs { css, wait }
 import ../history/snapshot { unpack }
 import ../visits {
-  DotLook, choose_shape, color, dot_look, dot_looks, exact_color, fitted_pixel_of, foresee, jump_to,
+  DotLook, choose_shape, color, dot_look, dot_looks, draw_along, exact_color, fitted_pixel_of, foresee, jump_to,
   look, pixel_of, visit,
 }
 
 with test_tabs
-
-fn draw_along(tab: BrowserTab, points: [Vec2]) {
-  for k in 0..points.size by 2 {
-    (x, y) = pixel_of(points[k], 0)
-    tab.point_at(css("canvas"), F64(x), F64(y))
-    if k == 0 { tab.pointer_down() }
-  }
-
-  tab.pointer_up()
-}
 
 test "a visitor who follows the dotted heart grows one, and is told how well" {
   set_time_limit(12m)

@@ -34,6 +34,11 @@ pub fn play_or_pause() {
 
 pub fn rewind() { head_for(0, :rewinding) }
 
+pub fn reset() {
+  @time = 0.0
+  pause()
+}
+
 // The clock waits if it catches up with the history that's been worked out.
 pub fn pass(seconds: F64) {
   reach = seconds * @pace.ticks_per_second

@@ -14,6 +14,13 @@ const lead = 6
 pub var snapshots: List<Frozen<Snapshot>> = []
 pub var revision: Int? = none
 
+// Until the worker takes up a changed mist, the clock can still run through the last one's history.
+pub live todays_web: Frozen<Snapshot>? = if @revision == easel.revision {
+  @snapshots.get(today)
+} else {
+  none
+}
+
 // A knot that's shown as this mist's is the one that was chosen from its snapshots.
 tested claim if tracing.shown is some(shown) and shown.choice.revision == @revision {
   shown.origins.knot == @snapshots[shown.choice.tick].knots[shown.choice.cluster]

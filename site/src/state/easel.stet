@@ -61,6 +61,14 @@ pub fn undo_change() {
   if @earlier_mists.undo(edit @mist) { @revision += 1 }
 }
 
+// This ends any strokes too, which would spoil the mist that's put back.
+pub fn restore(kept: Mist) {
+  @strokes.clear()
+  if kept == @mist { return }
+  begin_change()
+  @mist = kept
+}
+
 fn begin_change() {
   @earlier_mists.record(@mist)
   @revision += 1

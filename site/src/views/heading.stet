@@ -3,7 +3,9 @@
 import ../state/challenge
 import ../state/clock
 import ../state/cosmos
+import ../state/tour
 import ./help { Help }
+import ./try_list { TryList }
 
 pub view Heading() {
   <header class.has-shape={challenge.shape is not none}>
@@ -18,6 +20,7 @@ pub view Heading() {
         <div><dt>"mergers"</dt><dd>{now.mergers_so_far}</dd></div>
       </dl>
     }
+    if not challenge.tries.listed.is_empty() and not tour.is_on { <TryList/> }
     <Help/>
   </header>
 }

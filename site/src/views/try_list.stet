@@ -1,0 +1,25 @@
+// The visitor's tries, folded away behind a button so that they don't hide the shape.
+import icons { Icon }
+import widgets/floating { Placement }
+import widgets/menus
+import ../state/challenge
+
+pub view TryList() {
+  live listed = challenge.tries.listed
+
+  <menus.Menu class="tries small" popup_class="try-list" placement={Placement { align: :end }}>
+    view label() {
+      <Icon name={icons.history}/>
+      "Tries"
+    }
+    for attempt in @listed {
+      <menus.MenuItem on.click={challenge.bring_back(attempt)}>
+        <span class="which"><small>"Try {attempt.number}"</small> " {attempt.shape.label}"</span>
+        <span class="how-well">
+          " {attempt.score.percent()}%"
+          if attempt.is_best_of(@listed) { " " <span class="badge primary">"Best"</span> }
+        </span>
+      </menus.MenuItem>
+    }
+  </menus.Menu>
+}
