@@ -5,7 +5,7 @@
 html, body { margin: 0; height: 100%; overflow: hidden; background: #03040c; }
 
 /* The picture fills the window, and everything else floats over it and lets touches through. */
-canvas { position: fixed; inset: 0; z-index: -1; width: 100%; height: 100%; touch-action: none; }
+main > canvas { position: fixed; inset: 0; z-index: -1; width: 100%; height: 100%; touch-action: none; }
 main {
   position: fixed;
   inset: 0;
@@ -21,8 +21,8 @@ main {
   pointer-events: none;
   user-select: none;
 }
-canvas { cursor: grab; }
-canvas.smudging { cursor: crosshair; }
+main > canvas { cursor: grab; }
+main > canvas.smudging { cursor: crosshair; }
 /* This marks where Space will touch. */
 .crosshair { display: none; position: fixed; inset: calc(50% - 0.7rem); border: 2px solid #ffe3bd; border-radius: 50%; }
 canvas:focus-visible + .crosshair { display: block; }
@@ -46,9 +46,10 @@ hgroup p { margin: 0; color: #d5d0ea; }
 .census dt { font-size: 0.8rem; color: #b9b3d4; }
 .census dd { margin: 0; font-size: 1.3rem; line-height: 1.3; font-variant-numeric: tabular-nums; }
 
-.tries { flex: none; align-self: flex-start; margin-top: 0.5rem; }
+.tries, .tries + .help { flex: none; align-self: flex-start; margin-top: 0.5rem; }
 .try-list { text-shadow: none; }
 .try-list [role="menuitem"] { gap: 0.8rem; height: auto; padding: 0.3rem 0.5rem; }
+.try-list canvas { width: 8rem; height: 4rem; border-radius: 0.4rem; }
 .try-list .which, .try-list .how-well { display: grid; line-height: 1.3; }
 .try-list .which small { color: #b9b3d4; }
 .try-list .how-well { justify-items: end; margin-left: auto; font-variant-numeric: tabular-nums; }
@@ -104,6 +105,7 @@ dialog p { color: #e4e0f4; }
   /* A card takes the heading's place, apart from the caption about a shape, and the tries. */
   .knot small, main:has(.knot) :is(h1, .census, .help, header:not(.has-shape) hgroup) { display: none; }
   main:has(.knot) > header:not(.has-shape, :has(.tries)) { display: none; }
+  main:has(.knot) > header { align-items: center; background: linear-gradient(#03040ce6 70%, transparent); }
   main:has(.knot) hgroup { flex-basis: 0; font-size: 0.85rem; }
   .tries { margin: 0 0 0 auto; }
   /* The top corner is the one place that no shape reaches. */

@@ -5,7 +5,14 @@ import ./shapes { Shape }
 
 const most_tries = 6
 
-pub data Try { key number: Int, shape: Shape, mist: Frozen<Mist>, score: Score }
+// `picture` has the pixels of a thumbnail of what grew.
+pub data Try {
+  key number: Int,
+  shape: Shape,
+  mist: Frozen<Mist>,
+  score: Score,
+  picture: Frozen<List<u8>>,
+}
 
 // `listed` has the oldest first. `made` counts the dropped ones too.
 pub type Tries { pub readonly listed: List<Try> = [], made: Size = 0 }
@@ -36,7 +43,7 @@ fn Try.beats(self, other: Try) -> Bool {
 }
 
 // Lists a try, unless that mist and shape are listed already. Either way, it returns their try.
-pub fn Tries.note(edit self, shape: Shape, mist: Mist, score: Score) -> Try {
+pub fn Tries.note(edit self, shape: Shape, mist: Mist, score: Score, picture: List<u8>) -> Try {
   spec is_repeat = any before in old @listed { before.is_of(shape, mist) }
   spec all = old @listed + [result]
   claim result.is_of(shape, mist) and any kept in @listed { identical(kept, result) }
@@ -63,7 +70,7 @@ pub fn Tries.note(edit self, shape: Shape, mist: Mist, score: Score) -> Try {
 
   if @listed.first_where(it => it.is_of(shape, mist)) is some(repeated) { return repeated }
   @made += 1
-  newest = Try { number: @made, shape, mist: Frozen.of(mist), score }
+  newest = Try { number: @made, shape, mist: Frozen.of(mist), score, picture: Frozen.of(picture) }
   @listed.push(newest)
   if @listed.size > most_tries {
     oldest_beaten = @listed[..most_tries].find_where(it => not it.is_best_of(@listed))

@@ -6,7 +6,7 @@ fn score_of(covered: Int) -> Score {
 }
 
 fn Tries.try_at(edit self, shape: Shape, seed: Int, covered: Int) -> ignorable Int {
-  @note(shape, Mist { seed }, score_of(covered)).number
+  @note(shape, Mist { seed }, score_of(covered), []).number
 }
 
 fn Tries.numbers(self) -> List<Int> { @listed.map(it => it.number) }
@@ -20,7 +20,7 @@ test "the same mist and shape make no new try, but one cell's difference does" {
   expect tries.try_at(:bow, 1, 3) == 1 and tries.try_at(:star, 1, 3) == 2
   expect tries.try_at(:bow, 1, 3) == 1 and tries.numbers() == [1, 2]
   mist.imprint.press(70_000, 1, 100)
-  expect tries.note(:bow, mist, score_of(3)).number == 3
+  expect tries.note(:bow, mist, score_of(3), []).number == 3
 }
 
 test "the earlier of two equal tries is the best, and outlasts the later" {

@@ -87,7 +87,7 @@ fn edge_shade(offset: Vec2) -> F32 {
   mix(1, 0.06 + 0.3 * exp(beyond.max(Vec2.zero()).length() / -22), smoothstep(-0.5, 0.5, distance))
 }
 
-fn color_of(density: F32, youth: F32) -> Rgb {
+pub fn color_of(density: F32, youth: F32) -> Rgb {
   warmth = log2(max(density, 0.01))
   cold
     .mix(violet, smoothstep(0.4, 2.2, warmth))

@@ -3,7 +3,7 @@ import shading { Vec2 }
 import ../mist/score { Score }
 import ../mist/shapes { Shape }
 import ../mist/tries { Tries, Try }
-import ../physics/expansion { today }
+import ../picture/thumbnail
 import ./clock
 import ./cosmos
 import ./easel
@@ -29,9 +29,10 @@ tested claim if @shape is some(aim) and @score is some(now) {
 pub fn choose(new_shape: Shape?) { @shape = new_shape }
 
 task make_try {
-  run while clock.is_today and not tour.is_on and @shape is some(aim) and @score is some(now)
+  run while clock.is_today and not tour.is_on and cosmos.todays_web is some(web)
 
-  _ = @tries.note(aim, easel.mist, now)
+  (some(aim), some(now)) = (@shape, @score) else return
+  _ = @tries.note(aim, easel.mist, now, thumbnail.of(web.places))
 }
 
 pub fn bring_back(attempt: Try) {

@@ -4,6 +4,7 @@ import ../state/challenge
 import ../state/clock
 import ../state/cosmos
 import ../state/tour
+import ../state/tracing
 import ./help { Help }
 import ./try_list { TryList }
 
@@ -31,7 +32,8 @@ fn caption() -> Text {
     "Gather the mist along the dotted {shape.name}, then start the clock."
   } else if clock.is_today and challenge.score is some(score) {
     count = "{score.covered()} of its {score.dots.size} dots"
-    "The web covers {score.percent()}% of the {shape.name}, {count}. Touch a knot to see where it came from."
+    hint = if tracing.shown is none { " Touch a knot to see where it came from." } else { "" }
+    "The web covers {score.percent()}% of the {shape.name}, {count}.{hint}"
   } else {
     caption_at(clock.tick)
   }

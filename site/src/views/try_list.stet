@@ -1,7 +1,9 @@
 // The visitor's tries, folded away behind a button so that they don't hide the shape.
+import browser
 import icons { Icon }
 import widgets/floating { Placement }
 import widgets/menus
+import ../picture/thumbnail
 import ../state/challenge
 
 pub view TryList() {
@@ -14,6 +16,12 @@ pub view TryList() {
     }
     for attempt in @listed {
       <menus.MenuItem on.click={challenge.bring_back(attempt)}>
+        <canvas
+          width={thumbnail.width}
+          height={thumbnail.height}
+          aria-hidden="true"
+          on.mount={paint(element, attempt.picture)}
+        ></canvas>
         <span class="which"><small>"Try {attempt.number}"</small> " {attempt.shape.label}"</span>
         <span class="how-well">
           " {attempt.score.percent()}%"
@@ -22,4 +30,9 @@ pub view TryList() {
       </menus.MenuItem>
     }
   </menus.Menu>
+}
+
+fn paint(canvas: HTMLCanvasElement, picture: [u8]) {
+  pen = canvas.get_context("2d") else return
+  pen.put_image_data(ImageData(Uint8ClampedArray(picture), thumbnail.width), 0, 0)
 }

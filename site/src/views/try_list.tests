@@ -2,8 +2,8 @@ import shading { Vec2, vec2 }
 import test_tabs { BoundingBox, BrowserTab, becomes_true, css, role, wait }
 import ../mist/shapes { Shape }
 import ../visits {
-  caption, choose_shape, choose_try, drag, draw_along, fitted_pixel_of, jump_to, listed_tries,
-  outcome, try_at, visit,
+  caption, choose_shape, choose_try, drag, draw_along, fitted_pixel_of, isena, jump_to,
+  listed_tries, outcome, try_at, visit,
 }
 
 with test_tabs
@@ -186,4 +186,23 @@ test "the folded list hides no dot in any window, and opens within it, beside a 
     expect list.y >= 0.0 and list.y + list.height <= F64(height)
     tab.press("escape")
   }
+}
+
+test "each try has a picture of what it grew" {
+  set_time_limit(12m)
+  tab = visit()
+  try_at(tab, "Bow")
+  tab.click("Fresh mist")
+  try_at(tab, "Bow")
+  tab.click("Tries")
+
+  // The opening mist's largest knot is bright in its own picture, and in no other.
+  brightnesses = [1, 2].map(row => {
+    picture = css(".try-list [role=menuitem]:nth-of-type({row}) canvas")
+    scale = tab.bounding_box(picture).width / 512.0
+    seen = tab.color_at(picture, F64(isena.x) * scale, F64(isena.y) * scale)
+    seen.r + seen.g + seen.b
+  })
+
+  expect brightnesses[0] > 600 and brightnesses[1] < 300
 }
