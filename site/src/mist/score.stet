@@ -1,13 +1,15 @@
 // How well today's web has followed a shape.
-import shading { Vec2 }
-import ../history/snapshot { unpack }
-import ../rules/space { cell_at, columns, rows }
+import shading { Vec2, vec2 }
+import ../history/snapshot { place_of, unpack }
+import ../rules/matter { home }
+import ../rules/space { cell_at, columns, rows, units_per_cell }
 import ./shapes { Shape }
 
 // The web covers a dot if there's more matter than the mean within this many cells of it.
 const leeway = 4
 
-pub data Dot { place: Vec2, is_covered: Bool }
+// `drift` is how far the specks that began around the dot have moved, in cells.
+pub data Dot { place: Vec2, is_covered: Bool, drift: Vec2 }
 
 // The figures are counted from the same dots that are drawn, so the two can't disagree.
 pub data Score { dots: List<Dot> }
@@ -19,7 +21,11 @@ pub fn Score.new(shape: Shape, places: [u32]) -> Score {
   Score {
     dots: shape.outline().map(place => {
       cells = cells_around(place)
-      Dot { place, is_covered: cells.sum(cell => counts[cell]) > cells.size }
+      Dot {
+        place,
+        is_covered: cells.sum(cell => counts[cell]) > cells.size,
+        drift: drift_of(cells, places),
+      }
     }),
   }
 }
@@ -27,6 +33,18 @@ pub fn Score.new(shape: Shape, places: [u32]) -> Score {
 pub fn Score.covered(self) -> Int { @dots.count(dot => dot.is_covered) }
 
 pub fn Score.percent(self) -> Int { @covered() * 100 / @dots.size }
+
+pub fn Dot.has_arrow(self) -> Bool { not @is_covered and @drift.length() >= 1 }
+
+// Matter that's gathered here should drift onto the dot.
+pub fn Dot.tail(self) -> Vec2 { @place - @drift }
+
+// A speck has the number of the cell that it began in.
+fn drift_of(specks: [Size], places: [u32]) -> Vec2 {
+  moves = specks.map(speck => home(speck).step_to(place_of(places[speck])))
+  vec2(F32(moves.sum(move => Int(move.x))), F32(moves.sum(move => Int(move.y))))
+    / F32(specks.size * units_per_cell)
+}
 
 // The cells that a dot is scored on.
 fn cells_around(place: Vec2) -> List<Size> {

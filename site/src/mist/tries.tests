@@ -2,7 +2,13 @@ import shading { Vec2 }
 import ./score { Dot }
 
 fn score_of(covered: Int) -> Score {
-  Score { dots: List.filled_by(9, k => Dot { place: Vec2.zero(), is_covered: k < covered }) }
+  Score {
+    dots: List.filled_by(9, k => Dot {
+      place: Vec2.zero(),
+      is_covered: k < covered,
+      drift: Vec2.zero(),
+    }),
+  }
 }
 
 fn Tries.try_at(edit self, shape: Shape, seed: Int, covered: Int) -> ignorable Int {

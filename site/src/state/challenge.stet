@@ -1,6 +1,6 @@
 // The shape that the visitor is trying to grow, if any, and the tries that they've made.
 import shading { Vec2 }
-import ../mist/score { Score }
+import ../mist/score { Dot, Score }
 import ../mist/shapes { Shape }
 import ../mist/tries { Tries, Try }
 import ../picture/thumbnail
@@ -12,6 +12,9 @@ import ./tour
 pub var shape: Shape? = none
 pub var tries = Tries()
 
+// The try that was last made, repeated or brought back.
+var latest: Try? = none
+
 pub live outline: List<Vec2> = @shape?.outline() else []
 
 // Which of the shape's dots today's web covers.
@@ -19,6 +22,24 @@ pub live score: Score? = if @shape is some(aim) and cosmos.todays_web is some(we
   Score(aim, web.places)
 } else {
   none
+}
+
+// The try whose marks belong on the mist. They'd mislead with another shape or other ripples.
+pub live lesson: Try? = if @latest is some(last)
+    and last.shape == @shape
+    and last.mist.seed == easel.mist.seed {
+  last
+} else {
+  none
+}
+
+// The dots that show as covered or missed. There are none while the dots are plain.
+pub live scored_dots: List<Dot> = if clock.is_today {
+  @score?.dots else []
+} else if clock.is_at_start {
+  @lesson?.score.dots else []
+} else {
+  []
 }
 
 // A mist always scores just as it did in its try.
@@ -32,11 +53,11 @@ task make_try {
   run while clock.is_today and not tour.is_on and cosmos.todays_web is some(web)
 
   (some(aim), some(now)) = (@shape, @score) else return
-  _ = @tries.note(aim, easel.mist, now, thumbnail.of(web.places))
+  @latest = @tries.note(aim, easel.mist, now, thumbnail.of(web.places))
 }
 
 pub fn bring_back(attempt: Try) {
   easel.restore(attempt.mist)
-  @shape = attempt.shape
+  (@shape, @latest) = (attempt.shape, attempt)
   clock.reset()
 }

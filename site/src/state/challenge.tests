@@ -3,8 +3,8 @@ import test_tabs { css, wait }
 import ../history/snapshot { unpack }
 import ../physics/expansion { today }
 import ../visits {
-  DotLook, choose_shape, color, dot_look, dot_looks, draw_along, exact_color, fitted_pixel_of, foresee, jump_to,
-  look, pixel_of, visit,
+  DotLook, choose_shape, color, dot_look, dot_looks, draw_along, exact_color, fitted_pixel_of,
+  foresee, jump_to, look, pixel_of, visit,
 }
 
 with test_tabs

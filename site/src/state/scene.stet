@@ -14,8 +14,7 @@ pub fn current() -> Scene? {
   later = try cosmos.snapshots.get(clock.time.ceil().to_int_clamped())
   var marks = rings.around_knots(earlier.knots, later.knots, F32(clock.time - F64(tick)))
   if clock.is_playing { marks.append(merger_ripples(tick)) }
-  scored_dots = if clock.is_today and challenge.score is some(score) { score.dots } else { [] }
-  if scored_dots.is_empty() { marks.append(challenge.outline.map(rings.guide_dot)) }
+  if challenge.scored_dots.is_empty() { marks.append(challenge.outline.map(rings.guide_dot)) }
 
   Scene {
     lens: camera.lens,
@@ -24,7 +23,8 @@ pub fn current() -> Scene? {
     earlier,
     later,
     rings: marks,
-    scored_dots,
+    scored_dots: challenge.scored_dots,
+    has_arrows: clock.is_at_start,
     traced: tracing.shown,
     highlight_strength: tracing.strength,
   }

@@ -28,7 +28,12 @@ pub view Heading() {
 
 fn caption() -> Text {
   shape = challenge.shape else return caption_at(clock.tick)
-  if clock.tick == 0 {
+  if clock.tick == 0
+      and challenge.lesson is some(last)
+      and last.score.dots.any(dot => dot.has_arrow()) {
+    missed = (last.score.dots.size - last.score.covered()).with_noun("dot", "dots")
+    "Try {last.number} missed {missed} of the {shape.name}. Gather the mist at the arrows' tails, then start the clock."
+  } else if clock.tick == 0 {
     "Gather the mist along the dotted {shape.name}, then start the clock."
   } else if clock.is_today and challenge.score is some(score) {
     count = "{score.covered()} of its {score.dots.size} dots"

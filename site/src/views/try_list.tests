@@ -78,6 +78,7 @@ test "a try that's brought back by keyboard grows again, and Undo returns the mi
   tab.press("enter")
   wait(2s)
   expect tab.value("Time") == "0" and tab.is_visible("Start the clock")
+  expect caption(tab).starts_with("Try 1 missed 107 dots of the bow.")
   jump_to(tab, 160)
   expect tab.texts(css(".census dd")) == ["131,072", "336", "84"]
   expect caption(tab).starts_with("The web covers 30% of the bow, 46 of its 153 dots.")

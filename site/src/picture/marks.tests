@@ -1,0 +1,158 @@
+import test_tabs { BrowserTab, TestColor, css, wait }
+import ../history/history { History }
+import ../mist/brushes
+import ../mist/mist { Mist }
+import ../mist/score { Score }
+import ../mist/shapes { Shape }
+import ../visits {
+  caption, choose_shape, choose_try, dot_look, dot_looks, drag, draw_along, exact_color, foresee,
+  jump_to, listed_tries, look, pixel_of, tap, try_at, visit,
+}
+
+with test_tabs
+
+const advice = "Gather the mist at the arrows' tails"
+
+fn is_white(seen: TestColor) -> Bool { min(seen.r, min(seen.g, seen.b)) > 200 }
+
+// A line is about a pixel wide, so it may be brightest in the next pixel.
+fn has_white_at(tab: BrowserTab, place: Vec2) -> Bool {
+  (x, y) = pixel_of(place, 0)
+  [(0, 0), (1, 0), (-1, 0), (0, 1), (0, -1)].any(
+    ((a, b)) => is_white(exact_color(tab, (x + a, y + b)))
+  )
+}
+
+// It runs all the way to its tail, and no farther.
+fn shows_arrow(tab: BrowserTab, head: Vec2, tail: Vec2) -> Bool {
+  back = (tail - head).normalize_or_zero()
+  [head + back * 4, head.mix(tail, 0.6), tail - back * 0.5].all(place => has_white_at(tab, place))
+    and not has_white_at(tab, tail + back * 2)
+}
+
+fn count_of(tab: BrowserTab, shape: Shape, kind: visits.DotLook) -> Int {
+  dot_looks(tab, shape, 0).count(seen => seen == kind)
+}
+
+test "the opening mist's arrows are those that were worked out for the ticket" {
+  set_time_limit(12m)
+  places = foresee(160).1.places
+  (bow, star) = (Score(:bow, places).dots, Score(:star, places).dots)
+  rightmost = bow.max_by(dot => dot.place.x) else panic("no dots")
+  leftmost = bow.min_by(dot => dot.place.x) else panic("no dots")
+  expect rightmost.place == vec2(406, 128) and rightmost.has_arrow()
+  expect (rightmost.tail() - vec2(420.3, 122.4)).length() < 0.1
+  expect (leftmost.place - vec2(106, 127.2)).length() < 0.1
+  expect leftmost.is_covered and not leftmost.has_arrow()
+  expect star[0].has_arrow() and (star[0].tail() - vec2(256.6, 22.8)).length() < 0.1
+}
+
+test "back at the start, a try's dots and arrows show, and stay put under a smudge" {
+  set_time_limit(12m)
+  tab = visit()
+  expect try_at(tab, "Bow").starts_with("The web covers 30% of the bow, 46 of its 153 dots.")
+  jump_to(tab, 160)
+  expect listed_tries(tab) == ["Try 1 Bow 30% Best"]
+  tab.press("k")
+  wait(1s)
+  tab.click("Let go")
+  tab.click("Back to the mist")
+  wait(6s)
+  for is_smudged in [false, true] {
+    if is_smudged { drag(tab, (740, 250), (740, 450)) }
+    look(tab)
+    expect caption(tab) == "Try 1 missed 107 dots of the bow. {advice}, then start the clock."
+    expect count_of(tab, :bow, :missed) == 107 and count_of(tab, :bow, :covered) == 46
+    expect shows_arrow(tab, vec2(406, 128), vec2(420.3, 122.4))
+    expect dot_look(tab, pixel_of(vec2(106, 127.2), 0)) == :covered
+  }
+
+  jump_to(tab, 1)
+  look(tab)
+  expect dot_looks(tab, :bow, 1).count(seen => seen == :plain) == 153
+  expect not has_white_at(tab, vec2(415, 124.5))
+}
+
+fn shows_stars_marks(tab: BrowserTab) -> Bool {
+  look(tab)
+  is_marked = caption(tab).contains(advice)
+  expect shows_arrow(tab, vec2(256, 36), vec2(256.6, 22.8)) == is_marked
+  is_marked
+}
+
+test "the marks show only with their own try's shape and chance ripples" {
+  set_time_limit(12m)
+  tab = visit()
+  expect try_at(tab, "Star").starts_with("The web covers 27% of the star, 33 of its 121 dots.")
+  expect shows_stars_marks(tab)
+  tab.click("Fresh mist")
+  expect not shows_stars_marks(tab) and count_of(tab, :star, :plain) == 121
+  tab.click("Undo")
+  expect shows_stars_marks(tab) and count_of(tab, :star, :covered) == 33
+  choose_shape(tab, "Heart")
+  expect not shows_stars_marks(tab) and count_of(tab, :heart, :plain) == 109
+  choose_shape(tab, "Star")
+  expect shows_stars_marks(tab)
+
+  // Only the last try has marks, whether it was made, repeated or brought back.
+  try_at(tab, "Heart")
+  choose_shape(tab, "Star")
+  expect not caption(tab).contains(advice)
+  try_at(tab, "Star")
+  expect caption(tab).starts_with("Try 1 missed 88 dots of the star.")
+  choose_try(tab, 2)
+  expect caption(tab).starts_with("Try 2 missed 75 dots of the heart.")
+  choose_try(tab, 1)
+  expect shows_stars_marks(tab)
+
+  tab.click("About this exhibit")
+  tab.click("Watch the tour")
+  tab.type("Time", "0")
+  expect not shows_stars_marks(tab)
+}
+
+// The arrows after one stroke along the star, worked out away from the page.
+fn stars_tails() -> List<Vec2> {
+  var drawn = Mist.opening()
+  points = Shape.star.outline().chunks(2).map(pair => {
+    (x, y) = pixel_of(pair[0], 0)
+    vec2(256, 128) + vec2(F32(x - 500), F32(y - 350)) * 512 / 780
+  })
+
+  var at = points[0]
+  brushes.dab(edit drawn.imprint, at, 1)
+  for point in points { at = brushes.stroke(edit drawn.imprint, at, point, 1) }
+  var history = History(drawn)
+  var snapshot = history.begin(drawn)
+  for _ in 0..160 { snapshot = history.advance() }
+  Score(:star, snapshot.places).dots.filter(dot => dot.has_arrow()).map(dot => dot.tail())
+}
+
+fn percent_today(tab: BrowserTab) -> Int {
+  jump_to(tab, 160)
+  caption(tab).strip_prefix("The web covers ")?.cut('%').0.to_int() else panic("no score")
+}
+
+fn row_of_sky(tab: BrowserTab) -> List<TestColor> {
+  look(tab)
+  List.filled_by(300, k => exact_color(tab, (200 + 2 * k, 300)))
+}
+
+test "gathering at the arrows' tails makes a better try, and the first can be grown again" {
+  set_time_limit(12m)
+  tab = visit()
+  choose_shape(tab, "Star")
+  draw_along(tab, Shape.star.outline())
+  first = percent_today(tab)
+  first_sky = row_of_sky(tab)
+  expect 55 <= first <= 65
+
+  jump_to(tab, 0)
+  for tail in stars_tails() { tap(tab, pixel_of(tail, 0)) }
+  second = percent_today(tab)
+  expect second >= first + 10 and row_of_sky(tab) != first_sky
+  expect listed_tries(tab) == ["Try 1 Star {first}%", "Try 2 Star {second}% Best"]
+
+  choose_try(tab, 1)
+  expect percent_today(tab) == first and row_of_sky(tab) == first_sky
+}
