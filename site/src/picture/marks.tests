@@ -4,9 +4,11 @@ import ../mist/brushes
 import ../mist/mist { Mist }
 import ../mist/score { Score }
 import ../mist/shapes { Shape }
+import ../rules/clusters { unlit }
+import ../rules/space { cell_at }
 import ../visits {
-  caption, choose_shape, choose_try, dot_look, dot_looks, drag, draw_along, exact_color, foresee,
-  jump_to, listed_tries, look, pixel_of, tap, try_at, visit,
+  caption, choose_shape, choose_try, dot_look, dot_looks, drag, draw_along, exact_color,
+  fitted_pixel_of, foresee, jump_to, listed_tries, look, pixel_of, tap, try_at, visit,
 }
 
 with test_tabs
@@ -155,4 +157,38 @@ test "gathering at the arrows' tails makes a better try, and the first can be gr
 
   choose_try(tab, 1)
   expect percent_today(tab) == first and row_of_sky(tab) == first_sky
+}
+
+test "the marks stand out from a lit knot's patch, by their dark edges" {
+  set_time_limit(12m)
+  (history, snapshot) = foresee(160)
+
+  // This is a knot whose specks began under several of the bow's dots.
+  dots = Score(:bow, snapshot.places).dots
+  homes = dots.map(dot => cell_at(dot.place.x.to_int_clamped(), dot.place.y.to_int_clamped()))
+  cluster = List
+      .filled_by(snapshot.knots.size, k => k)
+      .max_by(k => homes.count(speck => snapshot.cluster_of[speck] == k))
+    else panic("no knots")
+  lit = history.origins(160, cluster).lit
+  expect homes.count(speck => lit[speck] != unlit) >= 4
+
+  tab = visit()
+  choose_shape(tab, "Bow")
+  jump_to(tab, 160)
+  tap(tab, pixel_of(snapshot.knots[cluster].center, 160))
+  wait(1s)
+  tab.click("See all of space")
+  jump_to(tab, 0)
+  look(tab)
+  expect tab.is_visible("Watch it form")
+  for k, dot in dots {
+    if lit[homes[k]] == unlit { continue }
+    (x, y) = fitted_pixel_of(dot.place, 0, (1000, 700))
+    expect dot_look(tab, (x, y)) == if dot.is_covered { :covered } else { :missed }
+    expect List
+        .filled_by(81, n => exact_color(tab, (x + n % 9 - 4, y + n / 9 - 4)))
+        .count(seen => seen.r + seen.g + seen.b < 90)
+      >= 4
+  }
 }
