@@ -46,7 +46,7 @@ hgroup p { margin: 0; color: #d5d0ea; }
 .census dt { font-size: 0.8rem; color: #b9b3d4; }
 .census dd { margin: 0; font-size: 1.3rem; line-height: 1.3; font-variant-numeric: tabular-nums; }
 
-.tries, .tries + .help { flex: none; align-self: flex-start; margin-top: 0.5rem; }
+.tries, .tries ~ .help { flex: none; align-self: flex-start; margin-top: 0.5rem; }
 .try-list { text-shadow: none; }
 .try-list [role="menuitem"] { gap: 0.8rem; height: auto; padding: 0.3rem 0.5rem; }
 .try-list canvas { width: 8rem; height: 4rem; border-radius: 0.4rem; }
@@ -71,6 +71,8 @@ main > footer {
   background: #0a0b1ce6;
 }
 dialog p { color: #e4e0f4; }
+/* Close has the focus, and would scroll a long help past its title if it weren't always in sight. */
+dialog > footer { position: sticky; bottom: -1.5rem; margin-bottom: -1.5rem; padding-block: 0.5rem 1.5rem; background: inherit; }
 .touring { margin: 0; padding-inline: 1.2rem; color: #ffd59e; }
 .apology { margin: auto; padding: 1rem 1.5rem; }
 

@@ -57,7 +57,7 @@ pub view Help() {
         "Choose a shape and run the clock to today, and that's a try. The web has covered the green discs, and missed the red rings. Back in the mist, arrows show how matter drifted, so gather it at their tails. Tries, at the top, keeps six with each shape's best, and choosing one brings its mist back."
       </p>
       <p>
-        "With a keyboard, Tab to the sky. The arrows slide it, + and − zoom, and Space touches it at the mark in the middle. Hold Space to draw."
+        "With a keyboard, Tab to the sky. The arrow keys slide it, + and − zoom, and Space touches it at the mark in the middle. Hold Space to draw."
       </p>
       <shortcuts.Sheet commands={commands}/>
       <footer>
