@@ -106,7 +106,7 @@ dialog > footer { position: sticky; bottom: -1.5rem; margin-bottom: -1.5rem; pad
   .knot { gap: 0.3rem; width: 100%; padding-block: 0.5rem; font-size: 0.85rem; }
   /* A card takes the heading's place, apart from the caption about a shape, and the tries. */
   .knot small, main:has(.knot) :is(h1, .census, .help, header:not(.has-shape) hgroup) { display: none; }
-  main:has(.knot) > header:not(.has-shape, :has(.tries)) { display: none; }
+  main:has(.knot) > header:not(.has-shape, :has(.tries, dialog)) { display: none; }
   main:has(.knot) > header { align-items: center; background: linear-gradient(#03040ce6 70%, transparent); }
   main:has(.knot) hgroup { flex-basis: 0; font-size: 0.85rem; }
   .tries { margin: 0 0 0 auto; }

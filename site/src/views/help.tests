@@ -45,3 +45,14 @@ test "the help explains tries and arrows, and opens at its title on a phone" {
   tab.click("Close")
   expect tab.count(css("dialog")) == 0
 }
+
+test "the help can be seen in a narrow window, though a card has taken the heading's place" {
+  set_time_limit(12m)
+  tab = visit(390, 800)
+  jump_to(tab, 25)
+  tab.press("k")
+  wait(1s)
+  expect tab.count(css(".knot")) == 1
+  tab.press("?")
+  expect tab.is_visible("How a web grows")
+}
