@@ -49,7 +49,10 @@ pub fn Tries.note(edit self, shape: Shape, mist: Mist, score: Score, picture: Li
   claim result.is_of(shape, mist) and any kept in @listed { identical(kept, result) }
   claim if is_repeat { identical(self, old self) }
   claim if not is_repeat {
-    @made == old @made + 1 and result.number == @made and identical(result.score, score)
+    @made == old @made + 1
+      and result.number == @made
+      and identical(result.score, score)
+      and result.picture.value == picture
   }
 
   claim if not is_repeat and all.size <= 6 { identical(@listed, all) }
@@ -59,6 +62,11 @@ pub fn Tries.note(edit self, shape: Shape, mist: Mist, score: Score, picture: Li
         and not all[dropped].is_best_of(all)
         and every older in 0..dropped { all[older].is_best_of(all) }
     }
+  }
+
+  // A shape's best is never dropped.
+  claim every before in old @listed {
+    not before.is_best_of(all) or any kept in @listed { identical(kept, before) }
   }
 
   // A visitor never loses a try unless they keep one at that shape that's at least as good.

@@ -57,6 +57,10 @@ task make_try {
 }
 
 pub fn bring_back(attempt: Try) {
+  claim easel.mist == attempt.mist.value and @shape == attempt.shape
+  claim clock.time == 0.0 and clock.goal == 0
+  claim identical(@tries, old @tries)
+
   easel.restore(attempt.mist)
   (@shape, @latest) = (attempt.shape, attempt)
   clock.reset()

@@ -63,6 +63,10 @@ pub fn undo_change() {
 
 // This ends any strokes too, which would spoil the mist that's put back.
 pub fn restore(kept: Mist) {
+  claim @mist == kept and @strokes.is_empty()
+  claim (@revision == old @revision) == (old @mist == kept)
+  claim if old @mist == kept { identical(@earlier_mists, old @earlier_mists) }
+
   @strokes.clear()
   if kept == @mist { return }
   begin_change()
