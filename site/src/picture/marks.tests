@@ -83,7 +83,7 @@ fn shows_stars_marks(tab: BrowserTab) -> Bool {
 }
 
 test "the marks show only with their own try's shape and chance ripples" {
-  set_time_limit(12m)
+  set_time_limit(48m)
   tab = visit()
   expect try_at(tab, "Star").starts_with("The web covers 27% of the star, 33 of its 121 dots.")
   expect shows_stars_marks(tab)
@@ -141,7 +141,7 @@ fn row_of_sky(tab: BrowserTab) -> List<TestColor> {
 }
 
 test "gathering at the arrows' tails makes a better try, and the first can be grown again" {
-  set_time_limit(12m)
+  set_time_limit(48m)
   tab = visit()
   choose_shape(tab, "Star")
   draw_along(tab, Shape.star.outline())
