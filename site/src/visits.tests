@@ -59,7 +59,7 @@ pub fn outcome(tab: BrowserTab) -> List<Text> {
 // Works out the opening mist's history away from the page, to learn where things should be drawn.
 pub fn foresee(ticks: Int) -> (History, Snapshot) {
   var history = History(Mist.opening())
-  var snapshot = history.begin(Mist.opening())
+  var snapshot = history.begin(Mist.opening(), :ours)
   for _ in 0..ticks { snapshot = history.advance() }
   (history, snapshot)
 }

@@ -1,6 +1,6 @@
 // Works out a universe's history, a tick at a time. The page runs this as Wasm, in a worker.
 import ../mist/mist { Mist, Rippler }
-import ../physics/gravity { Gravity }
+import ../physics/gravity { Gravity, Strength }
 import ../physics/universe { Universe }
 import ../rules/clusters { Clusters, fewest_members, loose, specks_in, unlit }
 import ../rules/groups { Groups, has_its_neighbors, is_linked }
@@ -88,17 +88,18 @@ pub data Origins { tick: Int, knot: Knot, patch: Knot, lit: List<u8>, branches: 
 
 export fn History.new(mist: Mist) -> History {
   rippler = Rippler(mist.seed)
-  universe = Universe(rippler.ripples(mist.imprint), Gravity())
+  universe = Universe(rippler.ripples(mist.imprint), Gravity(), :ours)
   History { rippler, universe }
 }
 
-// Goes back to the first tick, with a mist that may have changed.
-export fn History.begin(edit self, mist: Mist) -> Snapshot {
+// Goes back to the first tick, with a mist and a strength of gravity that may have changed.
+export fn History.begin(edit self, mist: Mist, strength: Strength) -> Snapshot {
   claim result.places.size == speck_count
   claim @is_shown_by(result) and @records.size == 1 and @universe.tick == 0
+  claim @universe.strength == strength
 
   if mist.seed != @rippler.seed { @rippler = Rippler(mist.seed) }
-  @universe = Universe(@rippler.ripples(mist.imprint), @universe.gravity)
+  @universe = Universe(@rippler.ripples(mist.imprint), @universe.gravity, strength)
   @lineage = Lineage(speck_count)
   @records.clear()
   @pasts = proof_only([])
@@ -108,7 +109,7 @@ export fn History.begin(edit self, mist: Mist) -> Snapshot {
 export fn History.advance(edit self) -> Snapshot {
   claim result.places.size == speck_count
   claim @is_shown_by(result) and @adds_a_tick_to(old self)
-  claim @universe.tick == old @universe.tick + 1
+  claim @universe.tick == old @universe.tick + 1 and @universe.strength == old @universe.strength
   claim @ripples_match(result)
 
   @universe.advance()

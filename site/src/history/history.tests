@@ -6,7 +6,7 @@ import ../rules/space { columns }
 test "the specks that a trace lights are linked to each other, and to no other speck" {
   set_time_limit(5m)
   var history = History(Mist.opening())
-  var snapshot = history.begin(Mist.opening())
+  var snapshot = history.begin(Mist.opening(), :ours)
   for _ in 0..50 { snapshot = history.advance() }
   places = copy history.universe.matter.places
 
@@ -29,16 +29,29 @@ test "the specks that a trace lights are linked to each other, and to no other s
 test "the same mist always has the same history, whatever came before" {
   set_time_limit(5m)
   var fresh = History(Mist.opening()), used = History(Mist { seed: 9 })
-  _ = used.begin(Mist { seed: 9 })
+  _ = used.begin(Mist { seed: 9 }, :double)
   for _ in 0..35 { _ = used.advance() }
 
-  expect used.begin(Mist.opening()) == fresh.begin(Mist.opening())
+  expect used.begin(Mist.opening(), :ours) == fresh.begin(Mist.opening(), :ours)
   for _ in 0..35 { expect used.advance() == fresh.advance() }
   expect used.origins(35, 0) == fresh.origins(35, 0)
 }
 
+// The digest was taken before gravity could be chosen.
+test "under Ours, every speck of the opening mist is where it always was, at every tick" {
+  set_time_limit(10m)
+  var history = History(Mist.opening()), digest: u32 = 0
+  _ = history.begin(Mist.opening(), :ours)
+  for _ in 0..today {
+    for packed in history.advance().places { digest = digest *% 31 +% packed }
+  }
+
+  expect digest == 1_760_891_430
+}
+
 test "a mist that's pressed as hard as it can be still runs to today, and its knots can be traced" {
   set_time_limit(10m)
+  strength = each(Strength.ours, Strength.double)
   var pressed = Mist { seed: 4 }
   for cell in 0..speck_count {
     is_inside = cell % columns < 60 and cell / columns < 60
@@ -46,7 +59,7 @@ test "a mist that's pressed as hard as it can be still runs to today, and its kn
   }
 
   var history = History(pressed)
-  var snapshot = history.begin(pressed)
+  var snapshot = history.begin(pressed, strength)
   for _ in 0..160 { snapshot = history.advance() }
   expect snapshot.knots.any(knot => knot.size > 2000)
   expect Set.of(snapshot.knots.map(knot => knot.id)).size == snapshot.knots.size
@@ -137,7 +150,7 @@ fn expect_mergers_to_be_meetings(before: Record, now: Record) {
 test "knots that fray and trade specks are only counted as merging when they meet" {
   set_time_limit(10m)
   var history = History(Mist { seed: 2 })
-  _ = history.begin(Mist { seed: 2 })
+  _ = history.begin(Mist { seed: 2 }, :ours)
   for tick in 1..=today {
     _ = history.advance()
     expect_mergers_to_be_meetings(history.records[tick - 1], history.records[tick])
@@ -180,7 +193,7 @@ fn expect_tints_to_match(origins: Origins, past: [Record]) {
 test "in a real history, the count of mergers, the ripples, the families and the tints agree" {
   set_time_limit(10m)
   var history = History(Mist.opening()), watcher = Watcher {}
-  var snapshots: List<Snapshot> = [history.begin(Mist.opening())]
+  var snapshots: List<Snapshot> = [history.begin(Mist.opening(), :ours)]
   for tick in 1..=today {
     snapshot = history.advance()
     (before, now) = (history.records[tick - 1], history.records[tick])

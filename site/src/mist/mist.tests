@@ -8,7 +8,7 @@ import ./brushes
 fn density_after_stroke(depth: F32) -> F32 {
   var imprint = Imprint.blank()
   brushes.stroke(edit imprint, vec2(190, 100), vec2(310, 100), depth)
-  var universe = Universe(Rippler(1).ripples(imprint), Gravity())
+  var universe = Universe(Rippler(1).ripples(imprint), Gravity(), :ours)
   for _ in 0..80 { universe.advance() }
 
   density = gravity.density_of(universe.matter.places)

@@ -11,7 +11,7 @@ import ./score { Score }
 fn coverage_after_stroke(shape: Shape, depth: F32) -> Int {
   var imprint = Imprint.blank(), at = shape.outline()[0]
   for point in shape.outline() { at = brushes.stroke(edit imprint, at, point, depth) }
-  var universe = Universe(Rippler(2).ripples(imprint), Gravity())
+  var universe = Universe(Rippler(2).ripples(imprint), Gravity(), :ours)
   for _ in 0..today { universe.advance() }
   Score(shape, universe.matter.places.map(pack)).percent()
 }

@@ -3,7 +3,7 @@ import shading { Vec2 }
 import ../rules/matter { Matter }
 import ../rules/space { Step, units_per_cell }
 import ./expansion { Tick, first_scale, matter_share, rate, scale_at, scale_per_tick }
-import ./gravity { Gravity }
+import ./gravity { Gravity, Strength }
 
 // The momenta run half a tick ahead of the places, which is the leapfrog method.
 pub type Universe {
@@ -11,19 +11,31 @@ pub type Universe {
   pub readonly tick: Tick = 0,
   momenta: List<Vec2>,
   pub readonly gravity: Gravity,
+  pub readonly strength: Strength,
 }
 
 // `ripples` says how much denser than the mean each node should be, where 0.1 is a tenth more. Each
 // speck is nudged the way that those ripples would pull it, and set going so that they'll grow.
-// That's Zel'dovich's approximation.
-pub fn Universe.new(take ripples: List<F32>, take gravity: Gravity) -> Universe {
+// That's Zel'dovich's approximation. It takes no account of `strength`, so that only the pull
+// differs.
+pub fn Universe.new(
+  take ripples: List<F32>,
+  take gravity: Gravity,
+  strength: Strength,
+) -> Universe {
   var matter = Matter.even()
   pull = gravity.pull_of(ripples)
   nudges = matter.places.map(place => pull.at(place))
   matter.move(nudges.map(step_of))
 
   pace = F32(inertia(scale_at(0.5)) / first_scale)
-  Universe { matter, momenta: nudges.map(nudge => nudge * pace), gravity }
+  Universe { matter, momenta: nudges.map(nudge => nudge * pace), gravity, strength }
+}
+
+pub proof fn every_strength_begins_alike(ripples: List<F32>, gravity: Gravity, strength: Strength) {
+  spec ours = Universe(ripples, gravity, :ours)
+  spec other = Universe(ripples, gravity, strength)
+  claim other.matter.places == ours.matter.places and identical(other.momenta, ours.momenta)
 }
 
 pub fn Universe.advance(edit self) {
@@ -40,9 +52,10 @@ fn Universe.drift(edit self, scale: F64) {
 }
 
 fn Universe.kick(edit self, scale: F64) {
-  strength = F32(1.5 * matter_share * scale_per_tick / (scale * scale * rate(scale)))
+  impulse =
+    F32(1.5 * matter_share * scale_per_tick / (scale * scale * rate(scale))) * @strength.factor
   pull = @gravity.pull_of(gravity.density_of(@matter.places))
-  for speck, place in @matter.places { @momenta[speck] += pull.at(place) * strength }
+  for speck, place in @matter.places { @momenta[speck] += pull.at(place) * impulse }
 }
 
 // The momentum that it takes to cross one cell while the scale grows by 1. It rises as space

@@ -1,8 +1,8 @@
 import math { tau }
 import ../rules/space { Place, cell_at, columns, rows }
 
-fn run(take ripples: List<F32>, ticks: Int) -> Universe {
-  var universe = Universe(ripples, Gravity())
+fn run(take ripples: List<F32>, ticks: Int, strength: Strength = :ours) -> Universe {
+  var universe = Universe(ripples, Gravity(), strength)
   for _ in 0..ticks { universe.advance() }
   universe
 }
@@ -36,6 +36,18 @@ test "a faint ripple grows in step with the size of young space" {
   // By the twelfth tick, space is 4.675 times as large.
   later = run(ripples, 12)
   expect (density_at(later, 128, 9) - density_at(later, 64, 9)).is_near(0.0935, 0.002)
+}
+
+test "under Half and Double, specks set off as under Ours, and gain half and twice the momentum" {
+  (start, ours) = (run(lump_by_the_corner(), 0), run(lump_by_the_corner(), 1))
+  speck = cell_at(12, 2)
+  our_gain = (ours.momenta[speck] - start.momenta[speck]).x
+  expect our_gain < 0
+  for (strength, ratio) in [(Strength.half, 0.5), (Strength.double, 2.0)] {
+    other = run(lump_by_the_corner(), 1, strength: strength)
+    expect other.matter.places == ours.matter.places
+    expect F64((other.momenta[speck] - start.momenta[speck]).x / our_gain).is_near(ratio, 1e-4)
+  }
 }
 
 test "a lump draws matter in across the edges, and no momentum comes from nowhere" {

@@ -125,7 +125,7 @@ fn stars_tails() -> List<Vec2> {
   brushes.dab(edit drawn.imprint, at, 1)
   for point in points { at = brushes.stroke(edit drawn.imprint, at, point, 1) }
   var history = History(drawn)
-  var snapshot = history.begin(drawn)
+  var snapshot = history.begin(drawn, :ours)
   for _ in 0..160 { snapshot = history.advance() }
   Score(:star, snapshot.places).dots.filter(dot => dot.has_arrow()).map(dot => dot.tail())
 }

@@ -52,6 +52,6 @@ task work_out_history {
 // The mist may change again while the worker is busy, so its revision is noted first.
 fn begin(edit history: worker.Kept<History>) {
   (mist, new_revision) = (easel.mist, easel.revision)
-  first = await history.run((edit it) => it.begin(mist))
+  first = await history.run((edit it) => it.begin(mist, :ours))
   (@snapshots, @revision) = ([Frozen.of(first)], new_revision)
 }
