@@ -79,11 +79,15 @@ dialog > footer { position: sticky; bottom: -1.5rem; margin-bottom: -1.5rem; pad
 .timeline { flex: 0 1 41rem; min-width: 0; }
 .timeline .primary { flex: none; width: 9.8rem; white-space: nowrap; }
 .timeline input { flex: 1; min-width: 3rem; margin-inline: 0.4rem; }
+.timeline:has(.badge) { flex-basis: 48rem; }
+.timeline .badge { flex: none; font-size: 0.85rem; color: #ffd59e; background: #f5b56b26; }
 .age { display: grid; flex: none; width: 9.5rem; margin: 0; line-height: 1.2; white-space: nowrap; }
 .age b { font-weight: 500; font-variant-numeric: tabular-nums; }
 
 .toolbox { flex-wrap: wrap; justify-content: center; gap: 0.15rem; }
 .toolbox [aria-pressed="true"] { color: #ffd59e; background: #f5b56b26; }
+.gravity { display: flex; align-items: center; gap: 0.5rem; margin-left: 0.5rem; }
+.gravity > span { font-size: 0.85rem; color: #b9b3d4; }
 
 .knot {
   flex-direction: column;
@@ -119,7 +123,14 @@ dialog > footer { position: sticky; bottom: -1.5rem; margin-bottom: -1.5rem; pad
   hgroup { flex-basis: 100%; }
   .toolbox button { padding-inline: 0.45rem; font-size: 0.85rem; }
   .timeline { flex-wrap: wrap; }
-  .timeline input { order: 1; flex-basis: 90%; }
+  .timeline input { order: 1; flex-basis: calc(100% - 9rem); }
+  .timeline .badge { order: 1; }
   .age { flex: 1; width: 0; font-size: 0.8rem; }
   .age small { display: none; }
+}
+
+/* In the smallest windows, another row of tools would cover the middle of the mist. */
+@media (max-width: 22rem), (max-width: 62rem) and (max-height: 30rem) {
+  .toolbox button { padding-inline: 0.45rem; font-size: 0.85rem; }
+  .toolbox button:not(.icon) svg { display: none; }
 }

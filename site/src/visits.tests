@@ -6,6 +6,7 @@ import ./history/history { History }
 import ./history/snapshot { Snapshot }
 import ./mist/mist { Mist }
 import ./mist/shapes { Shape }
+import ./physics/gravity { Strength }
 
 pub fn visit(width: Int = 1000, height: Int = 700, has_touch: Bool = false) -> BrowserTab {
   tab = open_blank_tab()
@@ -51,15 +52,15 @@ pub fn jump_to(tab: BrowserTab, tick: Int) {
 // What the mist grows into, which tells one mist from another. This ends back at the start.
 pub fn outcome(tab: BrowserTab) -> List<Text> {
   jump_to(tab, 40)
-  census = tab.texts(css(".census dd"))
+  counts = census(tab)
   jump_to(tab, 0)
-  census
+  counts
 }
 
 // Works out the opening mist's history away from the page, to learn where things should be drawn.
-pub fn foresee(ticks: Int) -> (History, Snapshot) {
+pub fn foresee(ticks: Int, strength: Strength = :ours) -> (History, Snapshot) {
   var history = History(Mist.opening())
-  var snapshot = history.begin(Mist.opening(), :ours)
+  var snapshot = history.begin(Mist.opening(), strength)
   for _ in 0..ticks { snapshot = history.advance() }
   (history, snapshot)
 }
@@ -91,6 +92,23 @@ pub fn fitted_pixel_of(
 pub const isena: Vec2 = vec2(493.8, 228.6)
 
 pub fn tap(tab: BrowserTab, at: (Int, Int)) { drag(tab, at, at) }
+
+pub fn tab_to(tab: BrowserTab, target: Str) {
+  for _ in 0..20 {
+    if not tab.is_focused(target) { tab.press("tab") }
+  }
+}
+
+// The choices of gravity that show as chosen.
+pub fn chosen_gravity(tab: BrowserTab) -> List<Text> { tab.texts(css(".gravity [aria-pressed=true]")) }
+
+// The gravities that the page says it's under.
+pub fn named_gravity(tab: BrowserTab) -> List<Text> {
+  names: List<Text> = ["Half gravity", "Ours gravity", "Double gravity"]
+  names.filter(words => tab.screen().contains(words))
+}
+
+pub fn census(tab: BrowserTab) -> List<Text> { tab.texts(css(".census dd")) }
 
 pub fn choose_shape(tab: BrowserTab, label: Str) {
   tab.click("Grow a shape")

@@ -42,6 +42,5 @@ pub fn reset() {
 // The clock waits if it catches up with the history that's been worked out.
 pub fn pass(seconds: F64) {
   reach = seconds * @pace.ticks_per_second
-  latest = F64(max(cosmos.snapshots.size - 1, 0))
-  @time = min(F64(@goal).clamp(@time - reach, @time + reach), latest)
+  @time = min(F64(@goal).clamp(@time - reach, @time + reach), F64(cosmos.last_tick_ready))
 }

@@ -1,6 +1,6 @@
 // The visitor doesn't wait for the worker. These tests act while it's in the middle of a job.
 import test_tabs { BrowserTab, css, wait }
-import ../visits { foresee, jump_to, pixel_of, tap, visit }
+import ../visits { census, foresee, jump_to, pixel_of, tap, visit }
 
 with test_tabs
 
@@ -104,4 +104,49 @@ test "each press of K goes one knot down the list, at any pace" {
     wait(1s)
     expect size_on_card(tab) == ranked[presses - 1].size
   }
+}
+
+test "the clock never shows the last gravity's universe, though it sets off at once" {
+  set_time_limit(12m)
+  tab = visit()
+  tab.click("Double")
+  jump_to(tab, 160)
+  jump_to(tab, 0)
+  tab.click("Ours")
+  tab.type("Time", "160")
+
+  // Each step brings a frame, and the worker has yet to begin. The clock could be at tick 10.
+  wait(5ms)
+  tab.type("Time", "160")
+  expect tab.texts(css(".age b")) == ["49 million years"]
+  wait(3s)
+  expect tab.texts(css(".age b")) == ["13.8 billion years"]
+  expect census(tab) == ["131,072", "336", "84"]
+}
+
+// The claim about whose history is on show is tried after each step of this.
+test "the last of several quick choices of gravity is the one that grows" {
+  set_time_limit(12m)
+  tab = visit()
+  jump_to(tab, 25)
+  ours = census(tab)
+  for pause in [0ms, 5ms, 12ms] {
+    jump_to(tab, 0)
+    tab.click("Double")
+    wait(pause)
+    tab.click("Ours")
+    for _ in 0..8 {
+      tab.type("Time", "25")
+      wait(3ms)
+    }
+
+    wait(3s)
+    expect census(tab) == ours and knots_counted(tab) != 0
+  }
+
+  jump_to(tab, 0)
+  tab.click("Double")
+  while_the_worker_is_busy(() => tab.click("Half"))
+  jump_to(tab, 25)
+  expect knots_counted(tab) == 0
 }

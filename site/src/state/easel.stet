@@ -1,8 +1,10 @@
-// The mist, and the tools that change it.
+// The mist, the tools that change it, and the gravity that it will grow under.
 import shading { Vec2 }
 import extra/undo
 import ../mist/brushes
 import ../mist/mist { Mist }
+import ../physics/gravity { Strength }
+import ./clock
 
 const thumb_radius: F32 = 70
 
@@ -11,8 +13,9 @@ pub type Tool = gather | spread | thumb | slide
 
 pub var tool = Tool.gather
 pub var mist = Mist.opening()
+pub var strength = Strength.ours
 
-// This goes up whenever the mist changes, so that its history is worked out again.
+// This goes up whenever the mist or gravity changes, so that their history is worked out again.
 pub var revision = 0
 
 var earlier_mists = undo.History<Mist>.new(max_steps: 50)
@@ -24,6 +27,19 @@ pub live can_undo = @earlier_mists.can_undo()
 live depth: F32 = if @tool == :spread { -1 } else { 1 }
 
 pub fn choose(new_tool: Tool) { @tool = new_tool }
+
+// A universe has one gravity all through its history, so a new one begins at the start.
+pub fn choose_gravity(new_strength: Strength) {
+  claim @strength == new_strength
+  claim (@revision == old @revision) == (old @strength == new_strength)
+  claim if old @strength != new_strength { clock.time == 0.0 and clock.goal == 0 }
+  claim @mist == old @mist and identical(@earlier_mists, old @earlier_mists)
+
+  if new_strength == @strength { return }
+  @strength = new_strength
+  @revision += 1
+  clock.reset()
+}
 
 pub fn press(pointer: Int, at: Vec2) {
   begin_change()

@@ -16,8 +16,8 @@ pub var shown: Trace? = none
 // This rises from 0 to 1 as the highlight fades in.
 pub var strength: F32 = 0
 
-// The specks stay lit when the mist is changed, so that the visitor can see where they go instead.
-// But the knot and its family belong to a history that's gone.
+// The specks stay lit when the mist or gravity is changed, so that the visitor can see where they
+// go instead. But the knot and its family belong to a history that's gone.
 pub live is_outdated = @shown is some(lit) and lit.choice.revision != cosmos.revision
 
 // Chooses the nearest knot, or lets go of the chosen one if there's none within reach.

@@ -7,7 +7,9 @@ import ../picture/highlight
 import ../picture/lens { shortest }
 import ../rules/matter { home }
 import ../rules/space { cell_at }
-import ../visits { color, drag, foresee, jump_to, look, pixel_of, tap, visit }
+import ../visits {
+  census, color, drag, foresee, jump_to, look, named_gravity, pixel_of, tap, visit,
+}
 
 with test_tabs
 
@@ -173,6 +175,46 @@ test "a second knot is lit in place of the first, and stays lit when the mist is
   tab.click("Undo")
   look(tab)
   expect_lit_mist(tab, second, specks_around(second))
+}
+
+test "a change of gravity leaves the same specks lit, and takes away the card's rivers" {
+  set_time_limit(12m)
+  (history, snapshot) = foresee(160)
+  cluster = snapshot.knots.find_where(knot => knot.size == 1013) else panic("Isena is missing")
+  isena = history.origins(160, cluster)
+  tab = visit()
+  jump_to(tab, 160)
+  expect census(tab) == ["131,072", "336", "84"] and named_gravity(tab) == []
+  tab.press("k")
+  wait(1s)
+  tab.click("Trace it back")
+  wait(11s)
+  tab.click("Ours")
+  wait(1s)
+  expect tab.texts(css(".knot h2")) == ["Isena"] and tab.count(css(".rivers")) == 1
+
+  tab.click("Double")
+  look(tab)
+  expect_lit_mist(tab, isena, specks_around(isena))
+  jump_to(tab, 160)
+  expect tab.count(css(".rivers")) == 0
+    and tab.texts(css(".knot p")) == [
+      "These 1,013 specks made this knot before a change to the mist or to gravity. See where they go now.",
+    ]
+
+  // They're lit wherever Double has taken them. Where two tints overlap, their colors blend.
+  look(tab)
+  places = foresee(160, strength: :double).1.places.map(unpack)
+  members = List.filled_by(places.size, speck => speck).filter(speck => isena.lit[speck] != unlit)
+  unblended = members.filter(
+    a => members.all(
+      b => isena.lit[a] == isena.lit[b] or shortest(places[a] - places[b]).length() > 0.5
+    )
+  )
+  expect unblended.size > 100
+  for speck in unblended {
+    expect shows_tint(color_near(tab, isena, places[speck], 160), isena.lit[speck], 0.7)
+  }
 }
 
 fn expect_card_of(tab: BrowserTab, knot: Knot) {

@@ -25,7 +25,9 @@ pub view KnotCard(origins: Origins) {
       </button>
     </header>
     if tracing.is_outdated {
-      <p>"These {@specks} made this knot before the mist was changed. See where they go now."</p>
+      <p>
+        "These {@specks} made this knot before a change to the mist or to gravity. See where they go now."
+      </p>
     } else {
       <p>"{@specks} at {age_at(origins.tick)}. {ancestry(origins.branches.size - 1)}"</p>
       <Rivers branches={origins.branches} now={clock.tick}/>

@@ -32,7 +32,7 @@ test "the card tells a knot's story, runs it both ways, and says when it's out o
   jump_to(tab, 0)
   tap(tab, (400, 350))
   wait(1s)
-  expect tab.has_text(css(".knot p"), "before the mist was changed")
+  expect tab.has_text(css(".knot p"), "before a change to the mist or to gravity")
   expect tab.count(css(".rivers")) == 0
   tab.click("Let go")
   expect tab.count(css(".knot")) == 0

@@ -3,6 +3,7 @@ import icons { Icon }
 import ../physics/expansion { first_scale, scale_at, today, years_at }
 import ../state/camera
 import ../state/clock
+import ../state/easel
 
 pub view Timeline() {
   // The thumb stays where it was dropped while history catches up with it.
@@ -46,6 +47,7 @@ pub view Timeline() {
       <b>{age_at(clock.tick)}</b>
       <small>"space stretched {(scale_at(F64(clock.tick)) / first_scale).to_fixed(0)}×"</small>
     </p>
+    if easel.strength != :ours { <span class="badge">"{easel.strength.label} gravity"</span> }
     <button
       class="ghost icon"
       aria-label="See all of space"

@@ -2,6 +2,7 @@
 import icons { Icon }
 import widgets/menus
 import ../mist/shapes { Shape }
+import ../physics/gravity { Strength }
 import ../state/challenge
 import ../state/easel { Tool }
 
@@ -32,6 +33,20 @@ pub view Toolbox() {
       <Icon name={icons.dices}/>"Fresh mist"
     </button>
     <ShapeMenu/>
+    <GravityChoice/>
+  </div>
+}
+
+view GravityChoice() {
+  <div class="gravity" role="group" aria-label="Gravity">
+    <span aria-hidden="true">"Gravity"</span>
+    <div class="segmented">
+      for strength in Strength.all {
+        <button aria-pressed={easel.strength == strength} on.click={easel.choose_gravity(strength)}>
+          {strength.label}
+        </button>
+      }
+    </div>
   </div>
 }
 

@@ -3,7 +3,7 @@ import test_tabs { BoundingBox, BrowserTab, becomes_true, css, role, wait }
 import ../mist/shapes { Shape }
 import ../visits {
   caption, choose_shape, choose_try, drag, draw_along, fitted_pixel_of, isena, jump_to,
-  listed_tries, outcome, try_at, visit,
+  listed_tries, outcome, tab_to, try_at, visit,
 }
 
 with test_tabs
@@ -56,12 +56,6 @@ test "the seventh try pushes out the oldest that isn't its shape's best" {
   ]
 }
 
-fn tab_to(tab: BrowserTab, target: Str) {
-  for _ in 0..20 {
-    if not tab.is_focused(target) { tab.press("tab") }
-  }
-}
-
 test "a try that's brought back by keyboard grows again, and Undo returns the mist that was there" {
   set_time_limit(12m)
   tab = visit()
@@ -110,7 +104,7 @@ test "bringing a try back ends a stroke, and outdates a lit knot only if the mis
   tab.finger_move(css("canvas"), 600.0, 400.0)
   tab.finger_up()
   wait(1s)
-  expect tab.has_text(css(".knot p"), "before the mist was changed")
+  expect tab.has_text(css(".knot p"), "before a change to the mist or to gravity")
   jump_to(tab, 160)
   expect listed_tries(tab) == ["Try 1 Bow 30% Best"]
 }

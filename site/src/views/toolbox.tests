@@ -1,0 +1,84 @@
+import test_tabs { BrowserTab, TestColor, css, wait }
+import ../visits {
+  census, chosen_gravity, exact_color, jump_to, look, named_gravity, tab_to, visit,
+}
+
+with test_tabs
+
+fn row_of_sky(tab: BrowserTab) -> List<TestColor> {
+  look(tab)
+  List.filled_by(100, k => exact_color(tab, (200 + 6 * k, 300)))
+}
+
+test "a visit begins with Ours, and another gravity changes neither the mist nor what Undo does" {
+  set_time_limit(12m)
+  tab = visit()
+  expect chosen_gravity(tab) == ["Ours"] and named_gravity(tab) == []
+  mist = row_of_sky(tab)
+  tab.click("Half")
+  expect chosen_gravity(tab) == ["Half"] and named_gravity(tab) == ["Half gravity"]
+  expect row_of_sky(tab) == mist and tab.is_disabled("Undo")
+
+  tab.click("Fresh mist")
+  tab.click("Double")
+  tab.click("Undo")
+  expect chosen_gravity(tab) == ["Double"] and tab.is_disabled("Undo") and row_of_sky(tab) == mist
+
+  tab.reload()
+  wait(500ms)
+  expect chosen_gravity(tab) == ["Ours"] and named_gravity(tab) == []
+}
+
+test "under Half, knots come late and stay small, after Fresh mist and Undo too" {
+  set_time_limit(12m)
+  tab = visit()
+  tab.click("Half")
+  if each(false, true) {
+    tab.click("Fresh mist")
+    expect chosen_gravity(tab) == ["Half"]
+    tab.click("Undo")
+  }
+
+  expect chosen_gravity(tab) == ["Half"] and tab.is_disabled("Undo")
+  jump_to(tab, 30)
+  expect census(tab) == ["131,072", "0", "0"] and named_gravity(tab) == ["Half gravity"]
+  jump_to(tab, 160)
+  expect census(tab) == ["131,072", "173", "6"] and named_gravity(tab) == ["Half gravity"]
+  expect tab.texts(css(".age > *")) == ["13.8 billion years", "space stretched 50×"]
+  tab.press("k")
+  wait(1s)
+  expect tab.texts(css(".knot p"))[0].starts_with("293 specks")
+}
+
+test "on a phone, Double is chosen by keyboard, grows great knots, and is named beside a card" {
+  set_time_limit(12m)
+  tab = visit(390, 800)
+  tab_to(tab, "Double")
+  before = tab.bounding_box("Double")
+  tab.press("enter")
+  expect chosen_gravity(tab) == ["Double"] and tab.bounding_box("Double") == before
+  jump_to(tab, 160)
+  expect census(tab) == ["131,072", "212", "306"]
+  tab.press("k")
+  wait(1s)
+  expect tab.texts(css(".knot p"))[0].starts_with("5,884 specks")
+
+  expect named_gravity(tab) == ["Double gravity"]
+  name = tab.bounding_box(css(".timeline .badge"))
+  expect name.height >= 12.0 and not tab.overflows_horizontally(css(".timeline .badge"))
+  expect 0.0 <= name.x and name.x + name.width <= 390.0 and name.y + name.height <= 800.0
+  expect not tab.bounding_boxes(css(".knot, .age, button, input")).any(box => box.overlaps(name))
+}
+
+test "the tools leave the middle of a small window clear, and the controls stay within it" {
+  set_time_limit(12m)
+  tab = visit()
+  tab.click("Double")
+  for (width, height) in [(390, 800), (320, 568), (800, 390), (660, 700), (1000, 700)] {
+    tab.resize(width, height)
+    expect tab.bounding_box(css(".toolbox")).y > F64(height) * 0.55
+    for box in tab.bounding_boxes(css("button, input, .badge")) {
+      expect box.x >= 0.0 and box.x + box.width <= F64(width) and box.y + box.height <= F64(height)
+    }
+  }
+}
