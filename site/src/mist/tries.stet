@@ -1,15 +1,18 @@
 // The visitor's tries at growing shapes: which of them are kept, and which are the best.
+import ../physics/gravity { Strength }
 import ./mist { Mist }
 import ./score { Score }
 import ./shapes { Shape }
 
 const most_tries = 6
 
-// `picture` has the pixels of a thumbnail of what grew.
+// `strength` is the gravity that it grew under, and `picture` has the pixels of a thumbnail of what
+// grew.
 pub data Try {
   key number: Int,
   shape: Shape,
   mist: Frozen<Mist>,
+  strength: Strength,
   score: Score,
   picture: Frozen<List<u8>>,
 }
@@ -20,13 +23,19 @@ pub type Tries { pub readonly listed: List<Try> = [], made: Size = 0 }
   claim every later in 0..@listed.size {
     1 <= @listed[later].number <= @made and every earlier in 0..later {
       @listed[earlier].number < @listed[later].number
-        and not @listed[earlier].is_of(@listed[later].shape, @listed[later].mist)
+        and not @listed[earlier].is_of(
+          @listed[later].shape,
+          @listed[later].mist,
+          @listed[later].strength,
+        )
     }
   }
 
 pub fn Tries.new() -> Tries { Tries {} }
 
-pub fn Try.is_of(self, shape: Shape, mist: Mist) -> Bool { @shape == shape and @mist.value == mist }
+pub fn Try.is_of(self, shape: Shape, mist: Mist, strength: Strength) -> Bool {
+  @shape == shape and @mist.value == mist and @strength == strength
+}
 
 pub fn Try.is_best_of(self, all: [Try]) -> Bool {
   claim result == every other in all {
@@ -42,11 +51,18 @@ fn Try.beats(self, other: Try) -> Bool {
   @shape == other.shape and (@score.covered(), -@number) > (other.score.covered(), -other.number)
 }
 
-// Lists a try, unless that mist and shape are listed already. Either way, it returns their try.
-pub fn Tries.note(edit self, shape: Shape, mist: Mist, score: Score, picture: List<u8>) -> Try {
-  spec is_repeat = any before in old @listed { before.is_of(shape, mist) }
+// Lists a try, unless that shape, mist and gravity have one already. Either way, it returns theirs.
+pub fn Tries.note(
+  edit self,
+  shape: Shape,
+  mist: Mist,
+  strength: Strength,
+  score: Score,
+  picture: List<u8>,
+) -> Try {
+  spec is_repeat = any before in old @listed { before.is_of(shape, mist, strength) }
   spec all = old @listed + [result]
-  claim result.is_of(shape, mist) and any kept in @listed { identical(kept, result) }
+  claim result.is_of(shape, mist, strength) and any kept in @listed { identical(kept, result) }
   claim if is_repeat { identical(self, old self) }
   claim if not is_repeat {
     @made == old @made + 1
@@ -76,9 +92,20 @@ pub fn Tries.note(edit self, shape: Shape, mist: Mist, score: Score, picture: Li
     }
   }
 
-  if @listed.first_where(it => it.is_of(shape, mist)) is some(repeated) { return repeated }
+  if @listed.first_where(it => it.is_of(shape, mist, strength)) is some(repeated) {
+    return repeated
+  }
+
   @made += 1
-  newest = Try { number: @made, shape, mist: Frozen.of(mist), score, picture: Frozen.of(picture) }
+  newest = Try {
+    number: @made,
+    shape,
+    mist: Frozen.of(mist),
+    strength,
+    score,
+    picture: Frozen.of(picture),
+  }
+
   @listed.push(newest)
   if @listed.size > most_tries {
     oldest_beaten = @listed[..most_tries].find_where(it => not it.is_best_of(@listed))

@@ -12,7 +12,7 @@ fn score_of(covered: Int) -> Score {
 }
 
 fn Tries.try_at(edit self, shape: Shape, seed: Int, covered: Int) -> ignorable Int {
-  @note(shape, Mist { seed }, score_of(covered), []).number
+  @note(shape, Mist { seed }, :ours, score_of(covered), []).number
 }
 
 fn Tries.numbers(self) -> List<Int> { @listed.map(it => it.number) }
@@ -26,7 +26,22 @@ test "the same mist and shape make no new try, but one cell's difference does" {
   expect tries.try_at(:bow, 1, 3) == 1 and tries.try_at(:star, 1, 3) == 2
   expect tries.try_at(:bow, 1, 3) == 1 and tries.numbers() == [1, 2]
   mist.imprint.press(70_000, 1, 100)
-  expect tries.note(:bow, mist, score_of(3), []).number == 3
+  expect tries.note(:bow, mist, :ours, score_of(3), []).number == 3
+}
+
+test "each gravity makes a try of its own, and they compete to be the shape's best" {
+  var tries = Tries()
+  rounds: List<(Strength, Int)> = [(:ours, 3), (:half, 5), (:double, 2), (:half, 5)]
+  numbers = rounds.map(
+    ((strength, covered)) => tries.note(
+      :bow,
+      Mist { seed: 1 },
+      strength,
+      score_of(covered),
+      [],
+    ).number
+  )
+  expect numbers == [1, 2, 3, 2] and tries.bests() == [2]
 }
 
 test "the earlier of two equal tries is the best, and outlasts the later" {

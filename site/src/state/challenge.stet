@@ -24,10 +24,11 @@ pub live score: Score? = if @shape is some(aim) and cosmos.todays_web is some(we
   none
 }
 
-// The try whose marks belong on the mist. They'd mislead with another shape or other ripples.
+// The try whose marks belong on the mist. They'd mislead with another shape, ripples or gravity.
 pub live lesson: Try? = if @latest is some(last)
     and last.shape == @shape
-    and last.mist.seed == easel.mist.seed {
+    and last.mist.seed == easel.mist.seed
+    and last.strength == easel.strength {
   last
 } else {
   none
@@ -42,9 +43,9 @@ pub live scored_dots: List<Dot> = if clock.is_today {
   []
 }
 
-// A mist always scores just as it did in its try.
+// Under the same gravity, a mist always scores just as it did in its try.
 tested claim if @shape is some(aim) and @score is some(now) {
-  @tries.listed.all(it => not it.is_of(aim, easel.mist) or it.score == now)
+  @tries.listed.all(it => not it.is_of(aim, easel.mist, easel.strength) or it.score == now)
 }
 
 pub fn choose(new_shape: Shape?) { @shape = new_shape }
@@ -53,15 +54,17 @@ task make_try {
   run while clock.is_today and not tour.is_on and cosmos.todays_web is some(web)
 
   (some(aim), some(now)) = (@shape, @score) else return
-  @latest = @tries.note(aim, easel.mist, now, thumbnail.of(web.places))
+  @latest = @tries.note(aim, easel.mist, easel.strength, now, thumbnail.of(web.places))
 }
 
 pub fn bring_back(attempt: Try) {
   claim easel.mist == attempt.mist.value and @shape == attempt.shape
+  claim easel.strength == attempt.strength
   claim clock.time == 0.0 and clock.goal == 0
   claim identical(@tries, old @tries)
 
   easel.restore(attempt.mist)
+  easel.choose_gravity(attempt.strength)
   (@shape, @latest) = (attempt.shape, attempt)
   clock.reset()
 }

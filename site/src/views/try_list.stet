@@ -22,7 +22,11 @@ pub view TryList() {
           aria-hidden="true"
           on.mount={paint(element, attempt.picture)}
         ></canvas>
-        <span class="which"><small>"Try {attempt.number}"</small> " {attempt.shape.label}"</span>
+        <span class="which">
+          <small>"Try {attempt.number}"</small>
+          " {attempt.shape.label}"
+          if attempt.strength != :ours { <small>" {attempt.strength.label} gravity"</small> }
+        </span>
         <span class="how-well">
           " {attempt.score.percent()}%"
           if attempt.is_best_of(@listed) { " " <span class="badge primary">"Best"</span> }

@@ -2,8 +2,8 @@ import shading { Vec2, vec2 }
 import test_tabs { BoundingBox, BrowserTab, becomes_true, css, role, wait }
 import ../mist/shapes { Shape }
 import ../visits {
-  caption, choose_shape, choose_try, drag, draw_along, fitted_pixel_of, isena, jump_to,
-  listed_tries, outcome, tab_to, try_at, visit,
+  caption, census, choose_shape, choose_try, chosen_gravity, drag, draw_along, fitted_pixel_of,
+  isena, jump_to, listed_tries, outcome, tab_to, try_at, visit,
 }
 
 with test_tabs
@@ -120,6 +120,31 @@ test "a try is scored on its own mist, though the clock sets off before the work
   tab.type("Time", "160")
   wait(3s)
   expect listed_tries(tab) == ["Try 1 Bow 30% Best"]
+}
+
+test "a try keeps its gravity, and has marks only under that, which comes back with it" {
+  set_time_limit(12m)
+  tab = visit()
+  try_at(tab, "Bow")
+  tab.click("Half")
+  expect caption(tab) == "Gather the mist along the dotted bow, then start the clock."
+  tab.click("Ours")
+  expect caption(tab).starts_with("Try 1 missed 107 dots of the bow.")
+
+  tab.click("Half")
+  verdict = try_at(tab, "Bow")
+  expect verdict.starts_with("The web covers 39% of the bow")
+  expect listed_tries(tab) == ["Try 1 Bow 30%", "Try 2 Bow Half gravity 39% Best"]
+  choose_try(tab, 1)
+  expect chosen_gravity(tab) == ["Ours"] and tab.is_disabled(role(:button, "Undo"))
+  jump_to(tab, 30)
+  expect census(tab)[1] != "0"
+
+  choose_try(tab, 2)
+  expect chosen_gravity(tab) == ["Half"] and caption(tab).starts_with("Try 2 missed")
+  jump_to(tab, 160)
+  expect census(tab) == ["131,072", "173", "6"] and caption(tab) == verdict
+  expect listed_tries(tab).size == 2
 }
 
 test "the tour hides the list, and makes no try" {
