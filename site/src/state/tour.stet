@@ -72,6 +72,7 @@ fn trace_largest_knot() {
 fn draw(shape: Shape) {
   points = shape.outline()
   easel.start_afresh()
+  easel.choose_gravity(:ours)
   easel.choose(:gather)
   easel.begin_stroke(unseen_finger, points[0])
   for point in points {

@@ -1,5 +1,5 @@
 import test_tabs { BrowserTab, becomes_true, css, wait }
-import ../visits { drag, outcome, tap, visit }
+import ../visits { census, chosen_gravity, drag, jump_to, named_gravity, outcome, tap, visit }
 
 with test_tabs
 
@@ -60,4 +60,21 @@ test "a tour that's cut short in the middle of a drawing takes just one of Undo'
   tab.press("b")
   for _ in 0..50 { tab.click("Undo") }
   expect tab.is_disabled("Undo") and outcome(tab) == untouched
+}
+
+test "the tour runs the visitor's mist under their gravity, and returns to Ours to draw its own" {
+  set_time_limit(12m)
+  tab = visit()
+  tab.click("Double")
+  expect becomes_true(3m, () => tab.is_visible("Trace it back"))
+  expect named_gravity(tab) == ["Double gravity"] and census(tab) == ["131,072", "212", "306"]
+  expect becomes_true(2m, () => tab.is_visible("Pause"))
+  expect named_gravity(tab) == []
+
+  tab.press("b")
+  wait(1s)
+  tab.click("Undo")
+  expect chosen_gravity(tab) == ["Ours"]
+  jump_to(tab, 160)
+  expect census(tab) == ["131,072", "336", "84"]
 }

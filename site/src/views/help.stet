@@ -54,7 +54,10 @@ pub view Help() {
         "Here, a knot is a crowd of specks that are linked by close neighbors. A ring spreads when two knots merge. Drag to slide space through its own edges, and pinch or scroll to look closer."
       </p>
       <p>
-        "Choose a shape and run the clock to today, and that's a try. The web has covered the green discs, and missed the red rings. Back in the mist, arrows show how matter drifted, so gather it at their tails. Tries, at the top, keeps six with each shape's best, and choosing one brings its mist back."
+        "To test that gravity grows the web, set Gravity to Half or Double at the start, and run the same mist again. Only the pull changes, and space expands just as before."
+      </p>
+      <p>
+        "Choose a shape and run the clock to today, and that's a try. The web has covered the green discs, and missed the red rings. Back in the mist, arrows show how matter drifted, so gather it at their tails. Tries, at the top, keeps six with each shape's best, and choosing one brings back its mist and its gravity."
       </p>
       <p>
         "With a keyboard, Tab to the sky. The arrow keys slide it, + and − zoom, and Space touches it at the mark in the middle. Hold Space to draw."

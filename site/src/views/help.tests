@@ -34,11 +34,12 @@ test "the help can start the tour, and then gets out of the way" {
   expect not tab.is_visible("Choose the next largest knot")
 }
 
-test "the help explains tries and arrows, and opens at its title on a phone" {
+test "the help explains gravity, tries and arrows, and opens at its title on a phone" {
   set_time_limit(12m)
   tab = visit(390, 800)
   tab.click("About this exhibit")
   expect tab.has_text(css("dialog"), "that's a try") and tab.has_text(css("dialog"), "their tails")
+  expect tab.has_text(css("dialog"), "set Gravity to Half or Double")
   sheet = tab.bounding_box(css("dialog"))
   (title, close) = (tab.bounding_box(css("dialog h2")), tab.bounding_box("Close"))
   expect 0.0 <= sheet.y <= title.y and close.y + close.height <= sheet.y + sheet.height <= 800.0
