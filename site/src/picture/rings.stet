@@ -12,13 +12,16 @@ const merger_color = rgb(1, 0.9, 0.7)
 // How many ticks a merger's ripple lasts.
 pub const ripple_ticks = 6
 
+// So many of the largest knots have bold rings, however small they are.
+const bold_rings = 10
+
 pub data Ring { center: Vec2, radius: F32, color: Rgba }
 
 // A ring for each knot that lasts from one tick to the next, `progress` of the way between them.
-// The small knots' rings are faint, so that they don't hide the web.
+// Apart from the bold ones, small knots' rings are faint, so that they don't hide the web.
 pub fn around_knots(earlier: [Knot], later: [Knot], progress: F32) -> List<Ring> {
   by_id = Map.of(later, knot => (knot.id, knot))
-  earlier.filter_map(from => {
+  var rings = earlier.filter_map(from => {
     to = try by_id.get(from.id)
     size = shading.mix(F32(from.size), F32(to.size), progress)
     Ring {
@@ -27,6 +30,10 @@ pub fn around_knots(earlier: [Knot], later: [Knot], progress: F32) -> List<Ring>
       color: knot_color.with_alpha(0.012 + 0.3 * smoothstep(120, 800, size)),
     }
   })
+
+  ranked = List.filled_by(rings.size, k => k).sorted_by(k => -rings[k].radius)
+  for k in ranked[..min(bold_rings, ranked.size)] { rings[k].color = knot_color.opaque() }
+  rings
 }
 
 // A ring that spreads and fades from a knot that swallowed another, `age` ticks ago.
