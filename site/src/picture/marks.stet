@@ -13,17 +13,18 @@ const arrow_color = rgb(1, 1, 1)
 const edge_color = rgb(0.001, 0.001, 0.003)
 
 const usual_radius: F32 = 2.1
+const radius_on_web: F32 = 0.6
 
 data Mark { dot: Dot, radius: F32 }
 
 // What's drawn is either the figures' dark edges or the figures themselves.
 data Pen { hairline: F32, is_edge: Bool }
 
-pub fn draw(edit pass: RenderPass, dots: [Dot], has_arrows: Bool, lens: Lens, hairline: F32) {
+pub fn draw(edit pass: RenderPass, dots: [Dot], is_at_start: Bool, lens: Lens, hairline: F32) {
   if dots.is_empty() { return }
-  all = dots.map(dot => Mark { dot, radius: radius_of(dot, dots, hairline) })
+  all = dots.map(dot => Mark { dot, radius: radius_of(dot, dots, is_at_start, hairline) })
   marks = gpu.Buffer.of(all)
-  arrows = gpu.Buffer.of(all.filter(mark => has_arrows and mark.dot.has_arrow()))
+  arrows = gpu.Buffer.of(all.filter(mark => is_at_start and mark.dot.has_arrow()))
 
   // All of the edges go first, so that none of them hides part of the next mark.
   for is_edge in [true, false] {
@@ -53,10 +54,12 @@ pub fn draw(edit pass: RenderPass, dots: [Dot], has_arrows: Bool, lens: Lens, ha
   }
 }
 
-// Where the outline crosses itself, a disc shrinks so as not to hide a missed dot.
-fn radius_of(dot: Dot, dots: [Dot], hairline: F32) -> F32 {
+// A disc shrinks so as not to hide today's filament, or a missed dot where the outline crosses
+// itself.
+fn radius_of(dot: Dot, dots: [Dot], is_at_start: Bool, hairline: F32) -> F32 {
   var radius = clamp(usual_radius, hairline * 1.6, hairline * 5)
   if not dot.is_covered { return radius }
+  if not is_at_start { radius = clamp(radius_on_web, hairline * 1.1, hairline * 3) }
   for other in dots {
     if not other.is_covered {
       radius = min(radius, (other.place - dot.place).length() * 0.6)

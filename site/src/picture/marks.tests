@@ -159,6 +159,43 @@ test "gathering at the arrows' tails makes a better try, and the first can be gr
   expect percent_today(tab) == first and row_of_sky(tab) == first_sky
 }
 
+test "today, the filament that a visitor grew shows along the covered dots" {
+  set_time_limit(12m)
+  dots = Shape.star.outline()
+  tab = visit()
+  draw_along(tab, dots)
+  jump_to(tab, 160)
+  look(tab)
+
+  // These are in a band four cells wide, from each dot to the next.
+  bands = List.filled_by(dots.size - 1, k => {
+    along = dots[k + 1] - dots[k]
+    across = vec2(-along.y, along.x).normalize_or_zero()
+    List.filled_by(
+      25,
+      n => pixel_of(dots[k] + along * F32(n % 5) / 5 + across * F32(n / 5 - 2), 160),
+    )
+  })
+
+  bare = bands.map(band => band.map(pixel => exact_color(tab, pixel)))
+  jump_to(tab, 0)
+  choose_shape(tab, "Star")
+  expect 55 <= percent_today(tab) <= 65
+  look(tab)
+  looks = dot_looks(tab, :star, 160)
+  expect caption(tab).contains(", {looks.count(seen => seen == :covered)} of its 121 dots")
+  expect looks.all(seen => seen == :covered or seen == :missed)
+
+  var unhidden = List<Int>()
+  for k, band in bands {
+    if looks[k] != :covered or looks[k + 1] != :covered { continue }
+    unhidden.push(List.filled_by(25, n => n).count(n => exact_color(tab, band[n]) == bare[k][n]))
+  }
+
+  expect unhidden.size > 40 and unhidden.sum() >= unhidden.size * 25 * 2 / 3
+  expect unhidden.all(count => count >= 10)
+}
+
 test "the marks stand out from a lit knot's patch, by their dark edges" {
   set_time_limit(12m)
   (history, snapshot) = foresee(160)

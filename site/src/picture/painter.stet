@@ -23,7 +23,7 @@ pub data Scene {
   later: Frozen<Snapshot>,
   rings: List<Ring>,
   scored_dots: List<Dot> = [],
-  has_arrows: Bool = false,
+  is_at_start: Bool = false,
   traced: Trace?,
   highlight_strength: F32,
 }
@@ -72,7 +72,7 @@ pub fn Painter.draw(edit self, canvas: HTMLCanvasElement, scene: Scene) {
     }
 
     rings.draw(edit pass, scene.rings, lens, hairline)
-    marks.draw(edit pass, scene.scored_dots, scene.has_arrows, lens, hairline)
+    marks.draw(edit pass, scene.scored_dots, scene.is_at_start, lens, hairline)
   })
 }
 

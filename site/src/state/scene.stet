@@ -24,7 +24,7 @@ pub fn current() -> Scene? {
     later,
     rings: marks,
     scored_dots: challenge.scored_dots,
-    has_arrows: clock.is_at_start,
+    is_at_start: clock.is_at_start,
     traced: tracing.shown,
     highlight_strength: tracing.strength,
   }
