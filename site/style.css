@@ -79,7 +79,8 @@ dialog > footer { position: sticky; bottom: -1.5rem; margin-bottom: -1.5rem; pad
 .timeline { flex: 0 1 41rem; min-width: 0; }
 .timeline .primary { flex: none; width: 9.8rem; white-space: nowrap; }
 .timeline input { flex: 1; min-width: 3rem; margin-inline: 0.4rem; }
-.timeline:has(.badge) { flex-basis: 48rem; }
+/* It only takes room that's spare, so that choosing a gravity can't send the tools to another row. */
+.timeline:has(.badge) { flex-grow: 1; max-width: 48rem; }
 .timeline .badge { flex: none; font-size: 0.85rem; color: #ffd59e; background: #f5b56b26; }
 .age { display: grid; flex: none; width: 9.5rem; margin: 0; line-height: 1.2; white-space: nowrap; }
 .age b { font-weight: 500; font-variant-numeric: tabular-nums; }
