@@ -100,7 +100,9 @@ pub fn tab_to(tab: BrowserTab, target: Str) {
 }
 
 // The choices of gravity that show as chosen.
-pub fn chosen_gravity(tab: BrowserTab) -> List<Text> { tab.texts(css(".gravity [aria-pressed=true]")) }
+pub fn chosen_gravity(tab: BrowserTab) -> List<Text> {
+  tab.texts(css(".gravity [aria-pressed=true]"))
+}
 
 // The gravities that the page says it's under.
 pub fn named_gravity(tab: BrowserTab) -> List<Text> {

@@ -8,9 +8,9 @@ pub type Gravity { poisson: Filter }
 
 // How hard gravity pulls, as a multiple of our own universe's.
 pub table Strength | label: Str | factor: F32 {
-  half | "Half" | 0.5
-  ours | "Ours" | 1
-  double | "Double" | 2
+  half             | "Half"     | 0.5
+  ours             | "Ours"     | 1
+  double           | "Double"   | 2
 }
 
 // The pull at each node of the mesh. A node is a cell's top left corner.

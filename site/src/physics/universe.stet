@@ -33,9 +33,11 @@ pub fn Universe.new(
 }
 
 pub proof fn every_strength_begins_alike(ripples: List<F32>, gravity: Gravity, strength: Strength) {
-  spec ours = Universe(ripples, gravity, :ours)
-  spec other = Universe(ripples, gravity, strength)
-  claim other.matter.places == ours.matter.places and identical(other.momenta, ours.momenta)
+  claim if Universe.new(ripples, gravity, :ours) returns ours {
+    if Universe.new(ripples, gravity, strength) returns other {
+      other.matter.places == ours.matter.places and identical(other.momenta, ours.momenta)
+    }
+  }
 }
 
 pub fn Universe.advance(edit self) {

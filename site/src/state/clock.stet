@@ -1,6 +1,7 @@
 // The cosmic clock. Its time is in ticks, and moves toward a goal, which may be in the past.
 import ../physics/expansion { today }
 import ./cosmos
+import ./easel
 
 pub table Pace | ticks_per_second: F64 {
   playing      | 4.0
@@ -41,6 +42,8 @@ pub fn reset() {
 
 // The clock waits if it catches up with the history that's been worked out.
 pub fn pass(seconds: F64) {
+  claim if cosmos.strength != easel.strength { not (@time > 0.0) }
+
   reach = seconds * @pace.ticks_per_second
   @time = min(F64(@goal).clamp(@time - reach, @time + reach), F64(cosmos.last_tick_ready))
 }

@@ -67,12 +67,16 @@ pub fn lift(pointer: Int) { _ = @strokes.swap_remove(pointer) }
 
 // Wipes away every mark, and gives chance another throw.
 pub fn start_afresh() {
+  claim @strength == old @strength
+
   begin_change()
   @mist = Mist { seed: Random.below(1_000_000) }
 }
 
 // This ends any strokes, since the rest of them would belong to no step.
 pub fn undo_change() {
+  claim @strength == old @strength
+
   @strokes.clear()
   if @earlier_mists.undo(edit @mist) { @revision += 1 }
 }
