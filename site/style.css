@@ -122,7 +122,13 @@ dialog > footer { position: sticky; bottom: -1.5rem; margin-bottom: -1.5rem; pad
   h1 { font-size: 1.25rem; }
   main > header { flex-wrap: wrap; gap: 0.4rem; }
   hgroup { flex-basis: 100%; }
-  .toolbox button { padding-inline: 0.45rem; font-size: 0.85rem; }
+  /* With their icons above their names, the tools take just two rows, and leave the mist clear. */
+  .toolbox { flex: 1; justify-content: space-evenly; column-gap: 0; padding: 0.3rem 0.2rem; }
+  .toolbox button { padding-inline: 0.3rem; font-size: 0.8rem; }
+  .toolbox button.ghost { flex-direction: column; gap: 0.1rem; height: 2.75rem; padding-block: 0; line-height: 1.1; }
+  .toolbox button.icon { width: 2.3rem; min-width: 0; }
+  .gravity { margin: 0; }
+  .gravity button { padding-inline: 0.45rem; }
   .timeline { flex-wrap: wrap; }
   .timeline input { order: 1; flex-basis: calc(100% - 9rem); }
   .timeline .badge { order: 1; }
@@ -130,8 +136,12 @@ dialog > footer { position: sticky; bottom: -1.5rem; margin-bottom: -1.5rem; pad
   .age small { display: none; }
 }
 
-/* In the smallest windows, another row of tools would cover the middle of the mist. */
-@media (max-width: 22rem), (max-width: 62rem) and (max-height: 30rem) {
+@media (max-width: 22rem) {
+  main > footer { margin-inline: -1.25rem; }
+}
+
+/* On a phone's side, a second row of tools would cover the middle of the mist. */
+@media (40rem < width <= 62rem) and (max-height: 30rem) {
   .toolbox button { padding-inline: 0.45rem; font-size: 0.85rem; }
   .toolbox button:not(.icon) svg { display: none; }
 }

@@ -72,14 +72,14 @@ test "on a phone, Double is chosen by keyboard, grows great knots, and is named 
 
 test "in any window the controls fit, leave the middle clear, and keep their rows under Double" {
   set_time_limit(12m)
-  tab = visit()
-  for (width, height) in [(390, 800), (320, 568), (800, 390), (660, 700), (1680, 400)] {
+  tab = visit(has_touch: each(false, true))
+  for (width, height) in [(390, 800), (360, 700), (320, 568), (800, 390), (660, 700), (1680, 400)] {
     tab.resize(width, height)
     tab.click("Ours")
     before = tab.bounding_box("Double")
     tab.click("Double")
     expect tab.bounding_box("Double").y == before.y
-    expect tab.bounding_box(css(".toolbox")).y > F64(height) * 0.55
+    expect tab.bounding_box(css(".toolbox")).y > F64(height) * 0.6
     for box in tab.bounding_boxes(css("button, input, .badge")) {
       expect box.x >= 0.0 and box.x + box.width <= F64(width) and box.y + box.height <= F64(height)
     }
