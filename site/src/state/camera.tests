@@ -3,7 +3,7 @@ import shading { vec2 }
 import test_tabs { BrowserTab, css, wait }
 import ../physics/expansion { today }
 import ../visits {
-  brightness, drag, fitted_pixel_of, foresee, isena, jump_to, look, pixel_of, tap, visit,
+  brightness, color, drag, fitted_pixel_of, foresee, isena, jump_to, look, pixel_of, tap, visit,
 }
 
 with test_tabs
@@ -25,12 +25,17 @@ fn expect_all_of_space(tab: BrowserTab, window: (Int, Int), tick: Int) {
 
   look(tab)
   columns = [left + 3, right + 3, right - 3, left - 3].map(
-    x => List.filled_by(40, k => brightness(tab, x, top + (bottom - top) * (k + 1) / 41)).sum()
+    x => List.filled_by(40, k => color(tab, x, top + (bottom - top) * (k + 1) / 41))
   )
   rows = [top + 3, bottom + 3, bottom - 3, top - 3].map(
-    y => List.filled_by(40, k => brightness(tab, left + (right - left) * (k + 1) / 41, y)).sum()
+    y => List.filled_by(40, k => color(tab, left + (right - left) * (k + 1) / 41, y))
   )
-  for pair in (columns + rows).chunks(2) { expect pair[0] * 4 / 10 < pair[1] < pair[0] * 8 / 10 }
+  for pair in (columns + rows).chunks(2) {
+    // A bold ring can reach past an edge, and isn't dimmed there.
+    clear = List.filled_by(40, k => k).filter(k => pair[1][k].r < 240 or pair[1][k].g < 210)
+    sums = pair.map(line => clear.sum(k => line[k].r + line[k].g + line[k].b))
+    expect clear.size >= 39 and sums[0] * 4 / 10 < sums[1] < sums[0] * 8 / 10
+  }
 }
 
 fn expect_card_of_isena(tab: BrowserTab) {
