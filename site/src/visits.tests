@@ -93,6 +93,12 @@ pub const isena: Vec2 = vec2(493.8, 228.6)
 
 pub fn tap(tab: BrowserTab, at: (Int, Int)) { drag(tab, at, at) }
 
+// Taps whatever is at a point of the window, with a finger.
+pub fn touch(tab: BrowserTab, at: (Int, Int)) {
+  tab.finger_down(css("body"), F64(at.0), F64(at.1))
+  tab.finger_up()
+}
+
 pub fn tab_to(tab: BrowserTab, target: Str) {
   for _ in 0..20 {
     if not tab.is_focused(target) { tab.press("tab") }

@@ -1,5 +1,7 @@
 import test_tabs { BrowserTab, becomes_true, css, wait }
-import ../visits { census, chosen_gravity, drag, jump_to, named_gravity, outcome, tap, visit }
+import ../visits {
+  census, chosen_gravity, drag, jump_to, named_gravity, outcome, tap, touch, visit,
+}
 
 with test_tabs
 
@@ -77,4 +79,46 @@ test "the tour runs the visitor's mist under their gravity, and returns to Ours 
   expect chosen_gravity(tab) == ["Ours"]
   jump_to(tab, 160)
   expect census(tab) == ["131,072", "336", "84"]
+}
+
+test "a click that takes over from the tour's drawing leaves the visitor's mist one Undo away" {
+  set_time_limit(12m)
+  tab = visit()
+  tab.click("Double")
+  expect becomes_true(4m, () => named_gravity(tab) == [])
+  wait(5s)
+  tap(tab, (850, 300))
+  tab.click("Undo")
+  expect tab.is_disabled("Undo")
+  jump_to(tab, 160)
+  expect census(tab) == ["131,072", "336", "84"]
+}
+
+type Takeover = drag_on_sky | space | tap_on_words
+
+test "taking over when the tour has traced a knot back changes nothing, and the next touch does" {
+  set_time_limit(12m)
+  tab = visit(390, 800, has_touch: true)
+  tab.focus(css("canvas"))
+  expect becomes_true(3m, () => tab.is_visible("Watch it form") and tab.value("Time") == "0")
+  wait(1s)
+  match each(Takeover.all) {
+    :drag_on_sky => {
+      tab.finger_down(css("canvas"), 195.0, 450.0)
+      tab.finger_move(css("canvas"), 275.0, 450.0)
+      tab.finger_up()
+    }
+    :space => tab.press("space")
+    :tap_on_words => {
+      tab.finger_down(css(".touring"), 200.0, 20.0)
+      tab.finger_up()
+    }
+  }
+
+  wait(1s)
+  expect not tab.is_visible("Touch anywhere to take over") and tab.is_disabled("Undo")
+  expect tab.texts(css(".toolbox [aria-pressed=true]")) == ["Gather", "Ours"]
+  expect tab.texts(css(".knot h2")) == ["Isena"] and tab.is_visible(css(".rivers"))
+  touch(tab, (195, 450))
+  expect tab.is_enabled("Undo")
 }
