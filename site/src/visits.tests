@@ -1,7 +1,7 @@
 // Steps that the page's tests share. The GPU in a test takes about a second for each frame, so it
 // only draws when a test asks to look.
 import shading { Vec2, vec2 }
-import test_tabs { BrowserTab, TestColor, css, open_blank_tab, role, wait }
+import test_tabs { BoundingBox, BrowserTab, TestColor, css, open_blank_tab, role, wait }
 import ./history/history { History }
 import ./history/snapshot { Snapshot }
 import ./mist/mist { Mist }
@@ -97,6 +97,10 @@ pub fn tap(tab: BrowserTab, at: (Int, Int)) { drag(tab, at, at) }
 pub fn touch(tab: BrowserTab, at: (Int, Int)) {
   tab.finger_down(css("body"), F64(at.0), F64(at.1))
   tab.finger_up()
+}
+
+pub fn middle_of(box: BoundingBox) -> (Int, Int) {
+  ((box.x + box.width / 2.0).to_int_clamped(), (box.y + box.height / 2.0).to_int_clamped())
 }
 
 pub fn tab_to(tab: BrowserTab, target: Str) {

@@ -1,6 +1,7 @@
-import test_tabs { BrowserTab, becomes_true, css, wait }
+import test_tabs { BoundingBox, BrowserTab, becomes_true, css, wait }
 import ../visits {
-  census, chosen_gravity, drag, jump_to, named_gravity, outcome, tap, touch, visit,
+  caption, census, chosen_gravity, drag, jump_to, middle_of, named_gravity, outcome, tap, touch,
+  try_at, visit,
 }
 
 with test_tabs
@@ -121,4 +122,90 @@ test "taking over when the tour has traced a knot back changes nothing, and the 
   expect tab.texts(css(".knot h2")) == ["Isena"] and tab.is_visible(css(".rivers"))
   touch(tab, (195, 450))
   expect tab.is_enabled("Undo")
+}
+
+// The tour lingers for three seconds where its clock is stopped.
+fn hold_tour_at_start(tab: BrowserTab) {
+  tab.press("?")
+  tab.click("Watch the tour")
+  wait(250ms)
+  tab.type("Time", "0")
+  wait(250ms)
+  expect tab.is_visible("Touch anywhere to take over") and tab.is_visible("Start the clock")
+}
+
+type Press = by_finger | by_mouse | by_space
+
+fn press(tab: BrowserTab, how: Press, at: (Int, Int), held_for: Duration, slide: F64) {
+  (x, y) = (F64(at.0), F64(at.1))
+  match how {
+    :by_finger => {
+      tab.finger_down(css("body"), x, y)
+      wait(held_for)
+      if slide > 0.0 { tab.finger_move(css("body"), x, y - slide) }
+      tab.finger_up()
+    }
+    :by_mouse => {
+      tab.point_at(css("body"), x, y)
+      tab.pointer_down()
+      wait(held_for)
+      tab.point_at(css("body"), x, y - slide)
+      tab.pointer_up()
+    }
+    :by_space => {
+      tab.focus(css("canvas"))
+      tab.key_down("space")
+      wait(held_for)
+      tab.key_repeat("space")
+      if slide > 0.0 { tab.press("up") }
+      tab.key_up("space")
+    }
+  }
+}
+
+test "no way of taking over, on the sky or where a control will appear, does any more than that" {
+  set_time_limit(12m)
+  (width, height) = each((390, 800), (1000, 700))
+  tab = visit(width, height, has_touch: true)
+  try_at(tab, "Bow")
+  places = tab.bounding_boxes(css("canvas, .toolbox button, .tries")).map(middle_of)
+  for tool in ["Spread", "Thumb"] {
+    tab.click(tool)
+    for how in Press.all {
+      for k, at in if how == :by_space { places[..1] } else { places } {
+        for (held_for, slide) in [(0ms, 0.0), (750ms, F64(k % 2 * 80))] {
+          hold_tour_at_start(tab)
+          press(tab, how, at, held_for, slide)
+          expect tab.texts(css(".toolbox [aria-pressed=true]")) == [tool, "Ours"]
+          expect tab.is_disabled("Undo") and tab.count(css("[role=menu]")) == 0
+          expect caption(tab).starts_with("The young universe")
+        }
+      }
+    }
+  }
+}
+
+// A control that moved would be gone from under the finger by the time that it was lifted.
+test "the controls that show during the tour stay put when it ends, and work at once" {
+  set_time_limit(12m)
+  tab = visit(has_touch: true)
+  tab.click("Double")
+  try_at(tab, "Bow")
+  for (width, height) in [(390, 800), (667, 375), (1000, 700)] {
+    tab.resize(width, height)
+    hold_tour_at_start(tab)
+    tab.tap("Start the clock")
+    expect tab.is_visible("Pause") and not tab.is_visible("Touch anywhere to take over")
+
+    tab.press("?")
+    tab.click("Watch the tour")
+    tab.type("Time", "40")
+    expect becomes_true(10s, () => tab.is_visible("Let go"))
+    controls = css(".knot button, .timeline button")
+    before: List<BoundingBox> = tab.bounding_boxes(controls)
+    tab.finger_down("Let go", 10.0, 10.0)
+    expect tab.bounding_boxes(controls) == before
+    tab.finger_up()
+    expect tab.count(css(".knot")) == 0
+  }
 }
