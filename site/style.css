@@ -47,6 +47,8 @@ hgroup p { margin: 0; color: #d5d0ea; }
 .census dd { margin: 0; font-size: 1.3rem; line-height: 1.3; font-variant-numeric: tabular-nums; }
 
 .tries, .tries ~ .help { flex: none; align-self: flex-start; margin-top: 0.5rem; }
+/* It keeps its place, so that nothing moves under the finger that ends the tour. */
+main:has(.touring) .tries { visibility: hidden; }
 .try-list { text-shadow: none; }
 .try-list [role="menuitem"] { gap: 0.8rem; height: auto; padding: 0.3rem 0.5rem; }
 .try-list canvas { width: 8rem; height: 4rem; border-radius: 0.4rem; }
@@ -81,6 +83,7 @@ dialog > footer { position: sticky; bottom: -1.5rem; margin-bottom: -1.5rem; pad
 .timeline input { flex: 1; min-width: 3rem; margin-inline: 0.4rem; }
 /* It only takes room that's spare, so that choosing a gravity can't send the tools to another row. */
 .timeline:has(.badge) { flex-grow: 1; max-width: 48rem; }
+.timeline:has(.badge):has(+ .touring) { flex-basis: 48rem; }
 .timeline .badge { flex: none; font-size: 0.85rem; color: #ffd59e; background: #f5b56b26; }
 .age { display: grid; flex: none; width: 9.5rem; margin: 0; line-height: 1.2; white-space: nowrap; }
 .age b { font-weight: 500; font-variant-numeric: tabular-nums; }

@@ -13,6 +13,7 @@ import ./state/tracing
 import ./views/heading { Heading }
 import ./views/help
 import ./views/knot_card { KnotCard }
+import ./views/presses
 import ./views/sky { Sky }
 import ./views/timeline { Timeline }
 import ./views/toolbox { Toolbox }
@@ -58,6 +59,7 @@ task animate {
 view Page() {
   <main
     class="dark"
+    on.mount={presses.watch()}
     on.pointerdown={tour.give_way()}
     on.wheel={tour.give_way()}
     on.keydown={help.press_key(event)}

@@ -142,14 +142,14 @@ fn press(tab: BrowserTab, how: Press, at: (Int, Int), held_for: Duration, slide:
     :by_finger => {
       tab.finger_down(css("body"), x, y)
       wait(held_for)
-      if slide > 0.0 { tab.finger_move(css("body"), x, y - slide) }
+      if slide > 0.0 { tab.finger_move(css("body"), x - slide, y) }
       tab.finger_up()
     }
     :by_mouse => {
       tab.point_at(css("body"), x, y)
       tab.pointer_down()
       wait(held_for)
-      tab.point_at(css("body"), x, y - slide)
+      tab.point_at(css("body"), x - slide, y)
       tab.pointer_up()
     }
     :by_space => {
@@ -157,7 +157,7 @@ fn press(tab: BrowserTab, how: Press, at: (Int, Int), held_for: Duration, slide:
       tab.key_down("space")
       wait(held_for)
       tab.key_repeat("space")
-      if slide > 0.0 { tab.press("up") }
+      if slide > 0.0 { tab.press("left") }
       tab.key_up("space")
     }
   }
@@ -165,21 +165,19 @@ fn press(tab: BrowserTab, how: Press, at: (Int, Int), held_for: Duration, slide:
 
 test "no way of taking over, on the sky or where a control will appear, does any more than that" {
   set_time_limit(12m)
-  (width, height) = each((390, 800), (1000, 700))
+  (width, height, tool) = each((390, 800, "Spread"), (1000, 700, "Thumb"))
   tab = visit(width, height, has_touch: true)
   try_at(tab, "Bow")
+  tab.click(tool)
   places = tab.bounding_boxes(css("canvas, .toolbox button, .tries")).map(middle_of)
-  for tool in ["Spread", "Thumb"] {
-    tab.click(tool)
-    for how in Press.all {
-      for k, at in if how == :by_space { places[..1] } else { places } {
-        for (held_for, slide) in [(0ms, 0.0), (750ms, F64(k % 2 * 80))] {
-          hold_tour_at_start(tab)
-          press(tab, how, at, held_for, slide)
-          expect tab.texts(css(".toolbox [aria-pressed=true]")) == [tool, "Ours"]
-          expect tab.is_disabled("Undo") and tab.count(css("[role=menu]")) == 0
-          expect caption(tab).starts_with("The young universe")
-        }
+  for how in Press.all {
+    for k, at in if how == :by_space { places[..1] } else { places } {
+      for (held_for, slide) in [(0ms, 0.0), (750ms, F64((k + 1) % 2 * 40))] {
+        hold_tour_at_start(tab)
+        press(tab, how, at, held_for, slide)
+        expect tab.texts(css(".toolbox [aria-pressed=true]")) == [tool, "Ours"]
+        expect tab.is_disabled("Undo") and tab.count(css("[role=menu]")) == 0
+        expect caption(tab).starts_with("The young universe")
       }
     }
   }

@@ -21,7 +21,9 @@ pub view Heading() {
         <div><dt>"mergers"</dt><dd>{now.mergers_so_far}</dd></div>
       </dl>
     }
-    if not challenge.tries.listed.is_empty() and not tour.is_on { <TryList/> }
+
+    // The tour closes the list and hides its button.
+    if not challenge.tries.listed.is_empty() { <TryList key={tour.is_on}/> }
     <Help/>
   </header>
 }

@@ -43,7 +43,16 @@ pub view Sky() {
 
 fn press(event: PointerEvent) {
   if event.button != 0 { return }
-  if @is_smudging { easel.press(event.id, place_of(event)) } else { @pointers.press(event) }
+  if @is_smudging { smudge(event.id, place_of(event)) } else { @pointers.press(event) }
+}
+
+// The sky hears a press before the tour gives way to it. With no stroke begun, dragging draws none.
+fn smudge(pointer: Int, at: Vec2) {
+  claim if tour.is_on {
+    easel.mist == old easel.mist and easel.revision == old easel.revision
+  }
+
+  if not tour.is_on { easel.press(pointer, at) }
 }
 
 fn move(event: PointerEvent) {
@@ -81,7 +90,7 @@ fn press_key(event: KeyEvent) {
 
 fn touch_middle() {
   if @is_smudging {
-    easel.press(keyboard_finger, camera.lens.center)
+    smudge(keyboard_finger, camera.lens.center)
   } else if not clock.is_at_start {
     tracing.touch(camera.lens.center, camera.lens.size.y / 30)
   }
