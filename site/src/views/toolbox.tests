@@ -1,6 +1,6 @@
 import test_tabs { BrowserTab, TestColor, css, wait }
 import ../visits {
-  census, chosen_gravity, exact_color, jump_to, look, named_gravity, tab_to, visit,
+  caption, census, chosen_gravity, exact_color, jump_to, look, named_gravity, tab_to, visit,
 }
 
 with test_tabs
@@ -84,4 +84,14 @@ test "in any window the controls fit, leave the middle clear, and keep their row
       expect box.x >= 0.0 and box.x + box.width <= F64(width) and box.y + box.height <= F64(height)
     }
   }
+}
+
+test "a double click on a shape chooses it, and leaves the mist alone" {
+  set_time_limit(12m)
+  tab = visit()
+  tab.click("Grow a shape")
+  tab.double_click("Heart")
+  expect tab.is_disabled("Undo") and tab.value("Time") == "0"
+  jump_to(tab, 160)
+  expect caption(tab).starts_with("The web covers 31% of the heart, 34 of its 109 dots.")
 }

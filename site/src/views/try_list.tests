@@ -3,7 +3,7 @@ import test_tabs { BoundingBox, BrowserTab, becomes_true, css, role, wait }
 import ../mist/shapes { Shape }
 import ../visits {
   caption, census, choose_shape, choose_try, chosen_gravity, drag, draw_along, fitted_pixel_of,
-  isena, jump_to, listed_tries, outcome, tab_to, try_at, visit,
+  isena, jump_to, listed_tries, middle_of, outcome, tab_to, touch, try_at, visit,
 }
 
 with test_tabs
@@ -225,4 +225,24 @@ test "each try has a picture of what it grew" {
   })
 
   expect brightnesses[0] > 600 and brightnesses[1] < 300
+}
+
+test "a double tap on a try grows its own universe again, and a later tap smudges as usual" {
+  set_time_limit(12m)
+  tab = visit(390, 800, has_touch: true)
+  choose_shape(tab, "Star")
+  jump_to(tab, 160)
+  tab.tap("Tries")
+  at = middle_of(tab.bounding_box(role(:menuitem)))
+  touch(tab, at)
+  wait(170ms)
+  touch(tab, at)
+  expect tab.is_disabled(role(:button, "Undo"))
+  jump_to(tab, 160)
+  expect census(tab) == ["131,072", "336", "84"] and listed_tries(tab) == ["Try 1 Star 27% Best"]
+
+  choose_try(tab, 1)
+  wait(1s)
+  touch(tab, (195, 400))
+  expect tab.is_enabled(role(:button, "Undo"))
 }
