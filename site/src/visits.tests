@@ -99,6 +99,36 @@ pub fn touch(tab: BrowserTab, at: (Int, Int)) {
   tab.finger_up()
 }
 
+pub type Press = by_finger | by_mouse | by_space
+
+// Presses whatever is at a point of the window, and may drag to the left before letting go.
+pub fn press(tab: BrowserTab, how: Press, at: (Int, Int), held_for: Duration, slide: F64) {
+  (x, y) = (F64(at.0), F64(at.1))
+  match how {
+    :by_finger => {
+      tab.finger_down(css("body"), x, y)
+      wait(held_for)
+      if slide > 0.0 { tab.finger_move(css("body"), x - slide, y) }
+      tab.finger_up()
+    }
+    :by_mouse => {
+      tab.point_at(css("body"), x, y)
+      tab.pointer_down()
+      wait(held_for)
+      tab.point_at(css("body"), x - slide, y)
+      tab.pointer_up()
+    }
+    :by_space => {
+      tab.focus(css("canvas"))
+      tab.key_down("space")
+      wait(held_for)
+      tab.key_repeat("space")
+      if slide > 0.0 { tab.press("left") }
+      tab.key_up("space")
+    }
+  }
+}
+
 pub fn middle_of(box: BoundingBox) -> (Int, Int) {
   ((box.x + box.width / 2.0).to_int_clamped(), (box.y + box.height / 2.0).to_int_clamped())
 }

@@ -1,7 +1,7 @@
 import test_tabs { BoundingBox, BrowserTab, becomes_true, css, wait }
 import ../visits {
-  caption, census, chosen_gravity, drag, jump_to, middle_of, named_gravity, outcome, tap, touch,
-  try_at, visit,
+  Press, caption, census, chosen_gravity, drag, jump_to, middle_of, named_gravity, outcome, press,
+  tap, touch, try_at, visit,
 }
 
 with test_tabs
@@ -132,35 +132,6 @@ fn hold_tour_at_start(tab: BrowserTab) {
   tab.type("Time", "0")
   wait(250ms)
   expect tab.is_visible("Touch anywhere to take over") and tab.is_visible("Start the clock")
-}
-
-type Press = by_finger | by_mouse | by_space
-
-fn press(tab: BrowserTab, how: Press, at: (Int, Int), held_for: Duration, slide: F64) {
-  (x, y) = (F64(at.0), F64(at.1))
-  match how {
-    :by_finger => {
-      tab.finger_down(css("body"), x, y)
-      wait(held_for)
-      if slide > 0.0 { tab.finger_move(css("body"), x - slide, y) }
-      tab.finger_up()
-    }
-    :by_mouse => {
-      tab.point_at(css("body"), x, y)
-      tab.pointer_down()
-      wait(held_for)
-      tab.point_at(css("body"), x - slide, y)
-      tab.pointer_up()
-    }
-    :by_space => {
-      tab.focus(css("canvas"))
-      tab.key_down("space")
-      wait(held_for)
-      tab.key_repeat("space")
-      if slide > 0.0 { tab.press("left") }
-      tab.key_up("space")
-    }
-  }
 }
 
 test "no way of taking over, on the sky or where a control will appear, does any more than that" {
