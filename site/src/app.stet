@@ -60,7 +60,8 @@ view Page() {
   <main
     class="dark"
     on.mount={presses.watch()}
-    on.pointerdown={tour.give_way()}
+    on.pointerdown={presses.begin(event)}
+    on.pointerup={presses.end(event)}
     on.wheel={tour.give_way()}
     on.keydown={help.press_key(event)}
   >

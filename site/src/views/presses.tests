@@ -16,6 +16,7 @@ test "a quick second press on any try or shape does nothing, whatever lay under 
     for row in 0..count {
       for how in [Press.by_finger, :by_mouse] {
         tab.click(menu)
+        wait(500ms)
         item = tab.bounding_boxes(css(items))[row]
         (x, y) = (item.x.to_int_clamped() + 40, middle_of(item).1)
         press(tab, how, (x, y), 0ms, 0.0)
@@ -26,7 +27,7 @@ test "a quick second press on any try or shape does nothing, whatever lay under 
           [(0ms, 0, 0ms, 0.0), (450ms, 16, 750ms, 0.0), (170ms, -16, 0ms, 30.0)][row % 3]
         wait(delay)
         press(tab, how, (x + miss, y + miss), held_for, slide)
-        wait(500ms)
+        wait(750ms)
         expect tab.screen() == chosen and tab.is_disabled(role(:button, "Undo"))
       }
     }
@@ -41,6 +42,7 @@ fn smudges_after_choosing(tab: BrowserTab, how: Press, delay: Duration, miss: In
   press(tab, how, (x, y - miss), 0ms, 0.0)
   is_smudged = tab.is_enabled("Undo")
   tab.press("ctrl+z")
+  wait(750ms)
   is_smudged
 }
 

@@ -8,9 +8,7 @@ import ../state/clock
 import ../state/easel
 import ../state/tour
 import ../state/tracing
-
-// A touch may miss a knot by this many pixels.
-const touch_reach = 24.0
+import ./presses { fingertip }
 
 // Neither a real pointer nor the tour's has this id.
 const keyboard_finger = -2
@@ -42,7 +40,7 @@ pub view Sky() {
 }
 
 fn press(event: PointerEvent) {
-  if event.button != 0 { return }
+  if event.button != 0 or presses.repeats_pick(event) { return }
   if @is_smudging { smudge(event.id, place_of(event)) } else { @pointers.press(event) }
 }
 
@@ -63,7 +61,7 @@ fn move(event: PointerEvent) {
 
 fn lift(event: PointerEvent) {
   easel.lift(event.id)
-  reach = camera.lens.size.y * uv_of(event, 0.0, touch_reach).y
+  reach = camera.lens.size.y * uv_of(event, 0.0, fingertip).y
   if @pointers.lift(event) and not clock.is_at_start { tracing.touch(place_of(event), reach) }
 }
 
