@@ -1,6 +1,7 @@
 // Controls come and go, and a press mustn't act on one that it wasn't aimed at. A menu closes at
 // the first tap of a double one, and the tools come back at the press that ends the tour.
 import browser
+import widgets/menus
 import ../state/tour
 
 // A touch may miss its mark by this many pixels.
@@ -36,7 +37,13 @@ fn reach_of(press: Event) -> Reach {
 }
 
 pub fn begin(event: PointerEvent) {
-  if repeats_pick(event) { @reach = :nothing }
+  if repeats_pick(event) {
+    @reach = :nothing
+
+    // A menu opens as soon as its button is pressed.
+    menus.close_menu()
+  }
+
   tour.give_way()
 }
 
