@@ -21,3 +21,16 @@ test "a knot is measured the same wherever it lies, and whichever speck is first
   expect shortest(knot.center - in_cells(corner.x, corner.y) - vec2(3, 4)).length() < 0.001
   expect (knot.radius - 5).abs() < 0.001
 }
+
+test "a patch that's over half as tall as space is centered, whichever speck is first" (
+  corner: Place,
+  first: u8,
+) {
+  places = List.filled_by(201, k => corner.moved(Step {
+    x: 0,
+    y: i32((k + first) % 201 * units_per_cell),
+  }))
+
+  center = Knot(0, places, false).center
+  expect shortest(center - in_cells(corner.x, corner.y) - vec2(0, 100)).length() < 0.01
+}

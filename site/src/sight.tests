@@ -1,0 +1,86 @@
+// Tests that the knot, the shape and the controls are all in sight. The camera's claims are tried
+// at every frame of them too.
+import math { tau }
+import shading { direction, vec2 }
+import test_tabs { BoundingBox, BrowserTab, css, wait }
+import ./picture/highlight
+import ./visits { exact_color, jump_to, look, tap, visit }
+
+with test_tabs
+
+fn expect_clear(tab: BrowserTab, points: [(Int, Int)], margin: Int = 0) {
+  (sky, covers) = (tab.bounding_box(css("canvas")), tab.bounding_boxes(css(".panel, button")))
+  hidden = points.filter(((x, y)) => {
+    side = F64(2 * margin + 1)
+    spot = BoundingBox { x: F64(x - margin), y: F64(y - margin), width: side, height: side }
+    not is_inside(spot, sky) or covers.any(cover => cover.overlaps(spot))
+  })
+
+  expect not points.is_empty() and hidden == []
+}
+
+fn is_inside(box: BoundingBox, outer: BoundingBox) -> Bool {
+  outer.x <= box.x
+    and box.x + box.width <= outer.x + outer.width
+    and outer.y <= box.y
+    and box.y + box.height <= outer.y + outer.height
+}
+
+// The points of a grid where the canvas has a lit speck, whether or not a control is in front.
+fn lit_points(tab: BrowserTab, step: Int) -> List<(Int, Int)> {
+  look(tab)
+  sky = tab.bounding_box(css("canvas"))
+  var points = List<(Int, Int)>()
+  for y in 1..sky.height.to_int_clamped() by step {
+    for x in 1..sky.width.to_int_clamped() by step {
+      seen = exact_color(tab, (x, y))
+      is_lit = List
+        .filled_by(7, k => Int(highlight.hex_of(u8(k + 1))))
+        .any(
+          hex => (seen.r - hex / 65_536).abs()
+              + (seen.g - hex / 256 % 256).abs()
+              + (seen.b - hex % 256).abs()
+            < 24
+        )
+      if is_lit { points.push((x, y)) }
+    }
+  }
+
+  points
+}
+
+fn specks_on_card(tab: BrowserTab) -> Int? {
+  tab.texts(css(".knot p"))[0].cut(' ').0.replace(",", "").to_int()
+}
+
+test "a knot that has drifted far from its patch stays in sight when it's touched" {
+  set_time_limit(12m)
+  tab = visit()
+  tab.click("Double")
+  jump_to(tab, 160)
+  tap(tab, (776, 138))
+  wait(3s)
+  expect tab.texts(css(".knot h2")) == ["Corare"] and specks_on_card(tab) == 215
+  expect_clear(tab, lit_points(tab, 9))
+}
+
+test "a knot of over 10,000 specks is in sight, and so is all of its patch" {
+  set_time_limit(12m)
+  tab = visit()
+  tab.click("Double")
+  for k in 0..=9 * 16 {
+    at = vec2(500, 350) + direction(F32(k) / 16 * tau) * F32(k) / 16 * 9
+    tab.point_at(css("canvas"), F64(at.x), F64(at.y))
+    if k == 0 { tab.pointer_down() }
+  }
+
+  tab.pointer_up()
+  tab.resize(1366, 650)
+  jump_to(tab, 160)
+  tab.press("k")
+  wait(3s)
+  expect (specks_on_card(tab) else 0) > 10_000
+  expect_clear(tab, lit_points(tab, 16))
+  jump_to(tab, 0)
+  expect_clear(tab, lit_points(tab, 16))
+}
