@@ -51,7 +51,7 @@ task animate {
     camera.pass(seconds)
     tracing.pass(seconds)
     graphics.resize_to_display(canvas)
-    camera.resize(F32(max(canvas.width, 1)) / F32(max(canvas.height, 1)))
+    camera.fit(sky.measure(canvas))
     if scene.current() is some(shown) { painter.draw(canvas, shown) }
   }
 }

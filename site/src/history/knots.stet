@@ -1,6 +1,7 @@
 // Where a knot is, and how large.
 import shading { Vec2, vec2 }
-import ../rules/space { Place, units_per_cell }
+import ../picture/screen { Area }
+import ../rules/space { Place, columns, rows, units_per_cell }
 
 // The center and the radius are in cells. `has_just_merged` is true if it swallowed another this
 // tick.
@@ -23,6 +24,31 @@ pub fn Knot.new(id: Int, places: [Place], has_just_merged: Bool) -> Knot {
     radius,
     has_just_merged,
   }
+}
+
+// The smallest rectangle of whole cells that has all of these places. It may run past an edge.
+pub fn bounds_of(places: [Place]) -> Area {
+  var in_column = List.filled(columns, false), in_row = List.filled(rows, false)
+  for place in places {
+    in_column[place.x / units_per_cell] = true
+    in_row[place.y / units_per_cell] = true
+  }
+
+  (left, right) = all_but_widest_gap(in_column)
+  (top, bottom) = all_but_widest_gap(in_row)
+  Area { low: vec2(F32(left), F32(top)), high: vec2(F32(right), F32(bottom)) }
+}
+
+// It goes round twice, since the gap may lie across the edge.
+fn all_but_widest_gap(is_taken: [Bool]) -> (Int, Int) {
+  lap = is_taken.size
+  var gap = 0, widest = 0, start = 0
+  for k in 0..2 * lap {
+    gap = if is_taken[k % lap] { 0 } else { gap + 1 }
+    if gap > widest { (widest, start) = (gap, (k + 1) % lap) }
+  }
+
+  (start, start + lap - widest)
 }
 
 fn in_cells(x: Int, y: Int) -> Vec2 { vec2(F32(x), F32(y)) / F32(units_per_cell) }

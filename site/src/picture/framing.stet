@@ -2,7 +2,7 @@
 // is the view that the page opens with.
 import shading { Vec2, mix, vec2 }
 import ../physics/expansion { today }
-import ./lens { space_size }
+import ./lens { Lens, space_size }
 
 // Space grows fiftyfold, which no window could show, so its picture grows by much less.
 const first_swelling: F32 = 0.78
@@ -10,6 +10,13 @@ const last_swelling: F32 = 1.14
 
 // What's fitted into the window gets this much more room than it takes up today.
 const elbow_room: F32 = 1.04
+
+// The center may be any number of laps past an edge.
+pub data Aim { center: Vec2 = space_size / 2, zoom: F32 = 1 }
+
+pub fn Aim.lens(self, aspect: F32, time: F64) -> Lens {
+  Lens { center: @center, size: window_size(aspect, @zoom, time) }
+}
 
 // The window's size, in cells.
 pub fn window_size(aspect: F32, zoom: F32, time: F64) -> Vec2 {

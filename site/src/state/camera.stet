@@ -1,23 +1,29 @@
 // What the window looks at.
-import shading { Vec2, clamp, exp, mix }
-import ../picture/framing { opening_size, window_size, zoom_to_fit }
-import ../picture/lens { Lens, between, space_size }
+import shading { Vec2, clamp, exp, mix, vec2 }
+import ../picture/framing { Aim, opening_size, zoom_to_fit }
+import ../picture/lens { between, space_size }
+import ../picture/screen { Screen }
 import ./challenge
 import ./clock
+import ./tracing
 
 const closest_zoom: F32 = 10
 
-// The window's width over its height.
-var aspect: F32 = 1.6
+var screen = Screen { size: vec2(1280, 800) }
+live aspect = @screen.aspect()
 
-// The center may be any number of laps past an edge.
-data Aim { center: Vec2 = space_size / 2, zoom: F32 = 1 }
+// The camera glides from its aim toward its goal. That's home, around the middle of space, unless
+// it's showing the chosen knot, or sliding or zooming has taken it away.
+type Course = home | knot | away(Aim)
 
-// The camera glides from its aim toward its goal. That's home, in the middle of space, unless
-// sliding, zooming or choosing a knot has taken it on a detour.
 var aim = Aim {}
-var detour: Aim? = none
-live goal = @detour else Aim { zoom: @home_zoom }
+var course = Course.home
+
+live goal = match @course {
+  :home => Aim { zoom: @home_zoom }
+  :knot => knot_aim() else Aim { zoom: @home_zoom }
+  :away(there) => there
+}
 
 // Home is all of space once the visitor has asked for that. Till then it's the opening view, drawn
 // back if it has to be to show the chosen shape.
@@ -32,39 +38,63 @@ live home_zoom = if @wants_all {
   1
 }
 
-pub live lens = Lens { center: @aim.center, size: window_size(@aspect, @aim.zoom, clock.time) }
+pub live lens = @aim.lens(@aspect, clock.time)
 
-pub live shows_all = @detour is none and @lens.holds_all_of_space()
+pub live shows_all = @course is :home and @lens.holds_all_of_space()
 
 // The visitor is never told that they see all of space when they don't.
 tested claim if @shows_all { @lens.size.x >= 512 and @lens.size.y >= 256 }
 
 // Once the camera has all but come home, each dot of the chosen shape is in the window.
-tested claim if @detour is none
+tested claim if @course is :home
     and @aim.zoom < @home_zoom * 1.01
     and @lens.offset_of(space_size / 2).length() < 1 {
   challenge.outline.all(dot => (@lens.uv_of(@lens.offset_of(dot)) - 0.5).max_abs_component() < 0.5)
 }
 
-// The zoom doesn't glide here, since that would leave things outside the window for a while.
-pub fn resize(new_aspect: F32) {
-  if new_aspect == @aspect { return }
-  @aspect = new_aspect
-  if edit @detour is some(away) { away.zoom = max(away.zoom, @farthest_zoom) }
+// The camera has all but reached its goal, in a window that's large enough for the claims below.
+live has_settled = not clock.is_moving
+  and (@aim.zoom / @goal.zoom - 1).abs() < 0.002
+  and (@lens.offset_of(@goal.center) * @screen.size / @lens.size).length() < 1
+  and [vec2(360, 550), vec2(660, 360)].any(least => @screen.size.max(least) == @screen.size)
+
+// Until the visitor moves the view, the lit specks and their patch can be seen. If the view is as
+// far out as it goes, at least their center can.
+tested claim if @course is :knot and @has_settled and tracing.subject is some(lit) {
+  @screen.is_clear(lit.heart, @lens)
+    and (@goal.zoom == @farthest_zoom or tracing.is_all_clear(@screen, @lens))
+}
+
+// The zoom doesn't glide when the window is resized, since that would leave things outside it for a
+// while.
+pub fn fit(new_screen: Screen) {
+  is_resized = new_screen.size != @screen.size
+
+  if new_screen == @screen { return }
+  @screen = new_screen
+  if not is_resized { return }
+  if @course is :away(there) {
+    @course = :away(Aim { ..there, zoom: within_limits(there.zoom) })
+  }
+
   @aim.zoom = @goal.zoom
 }
 
-pub fn go_home() { @detour = none }
+pub fn go_home() { @course = :home }
 
 pub fn show_all() {
   @wants_all = true
   go_home()
 }
 
-// Closes in on a place, until the window's shorter side spans about this many cells.
-pub fn frame(place: Vec2, span: F32) {
+pub fn show_knot() { @course = :knot }
+
+// Closes in on the patch.
+fn knot_aim() -> Aim? {
+  patch = (try tracing.shown).origins.patch
   room = opening_size(@aspect)
-  @detour = Aim { center: place, zoom: clamp(min(room.x, room.y) / span, 1, closest_zoom) }
+  zoom = clamp(min(room.x, room.y) / (patch.radius * 4 + 40), 1, closest_zoom)
+  Aim { center: patch.center, zoom }
 }
 
 pub fn pass(seconds: F64) {
@@ -83,7 +113,7 @@ pub fn follow_gesture(from_uv: Vec2, to_uv: Vec2, factor: F32) {
   @aim.zoom = within_limits(@aim.zoom * factor)
   slip = held - @lens.place_at(to_uv)
   @aim.center += slip
-  @detour = @aim
+  @course = :away(@aim)
 }
 
 fn within_limits(zoom: F32) -> F32 { clamp(zoom, @farthest_zoom, closest_zoom) }

@@ -1,11 +1,9 @@
 import shading { Vec2, vec2, vec3 }
 import test_tabs { BrowserTab, TestColor, css, wait }
-import ../rules/clusters { unlit }
 import ../history/knots { Knot }
-import ../history/snapshot { Snapshot, pack, unpack }
+import ../history/snapshot { Snapshot }
 import ../picture/highlight
 import ../picture/lens { shortest }
-import ../rules/matter { home }
 import ../rules/space { cell_at }
 import ../visits {
   census, color, drag, foresee, jump_to, look, named_gravity, pixel_of, tap, visit,

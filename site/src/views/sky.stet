@@ -3,6 +3,7 @@
 import browser
 import shading { Vec2, vec2 }
 import extra/gestures
+import ../picture/screen { Area, Screen }
 import ../state/camera
 import ../state/clock
 import ../state/easel
@@ -37,6 +38,25 @@ pub view Sky() {
     on.blur={easel.lift(keyboard_finger)}
   ></canvas>
   <div class="crosshair"></div>
+}
+
+// What lies over the sky, as the page is laid out now. A menu or the help is only there for a
+// moment.
+pub fn measure(sky: HTMLCanvasElement) -> Screen {
+  Screen {
+    size: area_of(sky).size().max(vec2(1, 1)),
+    controls: areas_of(".panel, .help, .tries"),
+    words: areas_of("hgroup, .census"),
+  }
+}
+
+fn areas_of(selector: Str) -> List<Area> {
+  document.query_selector_all(selector).map(it => area_of(it)).filter(area => not area.is_empty())
+}
+
+fn area_of(element: Element) -> Area {
+  box = element.get_bounding_client_rect()
+  Area { low: vec2(F32(box.left), F32(box.top)), high: vec2(F32(box.right), F32(box.bottom)) }
 }
 
 fn press(event: PointerEvent) {
