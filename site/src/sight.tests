@@ -84,3 +84,25 @@ test "a knot of over 10,000 specks is in sight, and so is all of its patch" {
   jump_to(tab, 0)
   expect_clear(tab, lit_points(tab, 16))
 }
+
+test "the view holds still under a finger though the card shrinks, and stays where it's slid" {
+  set_time_limit(12m)
+  tab = visit(390, 720, has_touch: true)
+  jump_to(tab, 160)
+  tab.press("k")
+  jump_to(tab, 0)
+  top = lit_points(tab, 8)[0].1
+  tab.finger_down(css("canvas"), 20.0, 480.0)
+  wait(2s)
+  expect not tab.is_visible(css(".rivers")) and lit_points(tab, 8)[0].1 == top
+  tab.finger_up()
+  wait(3s)
+
+  tab.click("Slide")
+  tab.finger_down(css("canvas"), 20.0, 450.0)
+  tab.finger_move(css("canvas"), 20.0, 200.0)
+  tab.finger_up()
+  wait(3s)
+  card = tab.bounding_box(css(".knot"))
+  expect F64(lit_points(tab, 8)[0].1) < card.y + card.height
+}

@@ -1,17 +1,16 @@
 // Where a knot is, and how large.
 import shading { Vec2, vec2 }
 import ../picture/screen { Area }
-import ../rules/space { Place, columns, rows, units_per_cell }
+import ../rules/space { Place, columns, height, rows, units_per_cell, width }
 
 // The center and the radius are in cells. `has_just_merged` is true if it swallowed another this
 // tick.
 pub data Knot { id: Int, size: Int, center: Vec2, radius: F32, has_just_merged: Bool }
 
-// A knot may lie across an edge, so its specks are measured from one of their own.
 pub fn Knot.new(id: Int, places: [Place], has_just_merged: Bool) -> Knot {
   claim result.id == id and result.size == places.size and result.has_just_merged == has_just_merged
 
-  origin = places[0]
+  origin = origin_for(places)
   offsets = places.map(place => in_cells(origin.step_to(place).x, origin.step_to(place).y))
   var middle: Vec2 = Vec2.zero()
   for offset in offsets { middle += offset / F32(places.size) }
@@ -23,6 +22,23 @@ pub fn Knot.new(id: Int, places: [Place], has_just_merged: Bool) -> Knot {
     center: in_cells(origin.x, origin.y) + middle,
     radius,
     has_just_merged,
+  }
+}
+
+// A knot may lie across an edge, so its specks are measured from one of their own. But from the rim
+// of a very large patch, the shortest way to the far side would be around the back of space.
+fn origin_for(places: [Place]) -> Place {
+  first = places[0]
+  is_small = places.all(place => {
+    step = first.step_to(place)
+    step.x.abs() < width / 4 and step.y.abs() < height / 4
+  })
+
+  if is_small { return first }
+  middle = bounds_of(places).middle() * units_per_cell
+  Place {
+    x: middle.x.to_int_clamped().floor_mod(width),
+    y: middle.y.to_int_clamped().floor_mod(height),
   }
 }
 

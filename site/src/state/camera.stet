@@ -1,10 +1,12 @@
 // What the window looks at.
 import shading { Vec2, clamp, exp, mix, vec2 }
+import ../picture/aiming { aim_at }
 import ../picture/framing { Aim, opening_size, zoom_to_fit }
 import ../picture/lens { between, space_size }
 import ../picture/screen { Screen }
 import ./challenge
 import ./clock
+import ./easel
 import ./tracing
 
 const closest_zoom: F32 = 10
@@ -70,7 +72,8 @@ tested claim if @course is :knot and @has_settled and tracing.subject is some(li
 pub fn fit(new_screen: Screen) {
   is_resized = new_screen.size != @screen.size
 
-  if new_screen == @screen { return }
+  // A smudge changes the card's size, which mustn't move the mist under the finger.
+  if new_screen == @screen or (easel.is_drawing and not is_resized) { return }
   @screen = new_screen
   if not is_resized { return }
   if @course is :away(there) {
@@ -89,12 +92,12 @@ pub fn show_all() {
 
 pub fn show_knot() { @course = :knot }
 
-// Closes in on the patch.
+// Closes in on the patch, and makes way for wherever its specks are now.
 fn knot_aim() -> Aim? {
   patch = (try tracing.shown).origins.patch
   room = opening_size(@aspect)
   zoom = clamp(min(room.x, room.y) / (patch.radius * 4 + 40), 1, closest_zoom)
-  Aim { center: patch.center, zoom }
+  aim_at(try tracing.subject, Aim { center: patch.center, zoom }, @screen, clock.time)
 }
 
 pub fn pass(seconds: F64) {

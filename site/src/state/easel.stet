@@ -24,6 +24,7 @@ var earlier_mists = undo.History<Mist>.new(max_steps: 50)
 var strokes = Map<Int, Vec2>()
 
 pub live can_undo = @earlier_mists.can_undo()
+pub live is_drawing = clock.is_at_start and not @strokes.is_empty()
 live depth: F32 = if @tool == :spread { -1 } else { 1 }
 
 pub fn choose(new_tool: Tool) { @tool = new_tool }

@@ -21,6 +21,7 @@ pub fn notice_visitor() { @signs_of_life += 1 }
 
 pub fn give_way() {
   notice_visitor()
+  if @is_on { easel.lift(unseen_finger) }
   @is_on = false
 }
 
