@@ -2,9 +2,9 @@
 // at every frame of them too.
 import math { tau }
 import shading { direction, vec2 }
-import test_tabs { BoundingBox, BrowserTab, css, wait }
+import test_tabs { BoundingBox, BrowserTab, css, role, wait }
 import ./picture/highlight
-import ./visits { exact_color, jump_to, look, tap, visit }
+import ./visits { choose_shape, exact_color, jump_to, look, tap, touch, visit }
 
 with test_tabs
 
@@ -83,6 +83,45 @@ test "a knot of over 10,000 specks is in sight, and so is all of its patch" {
   expect_clear(tab, lit_points(tab, 16))
   jump_to(tab, 0)
   expect_clear(tab, lit_points(tab, 16))
+}
+
+test "on a small phone, a knot is in sight, and its patch is large enough to change" {
+  set_time_limit(12m)
+  (width, height) = each((375, 553), (667, 375))
+  tab = visit(width, height, has_touch: true)
+  choose_shape(tab, "Star")
+  jump_to(tab, 160)
+  tab.press("k")
+  wait(3s)
+  expect tab.texts(css(".knot h2")) == ["Isena"]
+  expect_clear(tab, lit_points(tab, 7))
+  expect_controls_in_sight(tab)
+
+  tab.tap("Trace it back")
+  wait(13s)
+  patch = lit_points(tab, 5)
+  expect_clear(tab, patch)
+  expect_controls_in_sight(tab)
+  (xs, ys) = (patch.map(at => at.0).sorted(), patch.map(at => at.1).sorted())
+  expect xs[xs.size - 1] - xs[0] >= 80 and ys[ys.size - 1] - ys[0] >= 80
+  touch(tab, (xs[xs.size / 2], ys[ys.size / 2]))
+  expect tab.is_enabled(role(:button, "Undo"))
+}
+
+// Each is whole in the window, has room for its words, and lies over no other.
+fn expect_controls_in_sight(tab: BrowserTab) {
+  sky = tab.bounding_box(css("canvas"))
+  boxes = tab.bounding_boxes(css("button, input, .age, .badge, .knot h2, hgroup p"))
+  panels = tab.bounding_boxes(css(".panel"))
+  expect (sky, (boxes + panels).filter(box => not is_inside(box, sky))) == (sky, [])
+  for group in [boxes, panels] {
+    expect (sky, group.filter(box => group.count(other => other.overlaps(box)) > 1)) == (sky, [])
+  }
+
+  expect (sky, tab.overflows_horizontally(css("button, .age, .panel"))) == (sky, false)
+  for box in tab.bounding_boxes(css(".panel button, .panel input")) {
+    expect panels.any(panel => is_inside(box, panel))
+  }
 }
 
 test "the view holds still under a finger though the card shrinks, and stays where it's slid" {
