@@ -124,6 +124,34 @@ fn expect_controls_in_sight(tab: BrowserTab) {
   }
 }
 
+// These are the smallest windows, and those on either side of where the layout changes.
+const windows: List<(Int, Int)> = [
+  (360, 550), (360, 704), (640, 550), (641, 550), (641, 576), (641, 704), (660, 360), (660, 481),
+  (801, 640), (1088, 360), (1089, 481), (1600, 360), (1920, 1080),
+]
+
+fn expect_controls_in_every_window(tab: BrowserTab) {
+  for (width, height) in windows {
+    tab.resize(width, height)
+    wait(2500ms)
+    expect_controls_in_sight(tab)
+    expect tab.is_visible("About this exhibit") and tab.is_visible("Tries")
+  }
+}
+
+test "in any window, the largest knot and its patch are in sight, and no control is lost" {
+  set_time_limit(12m)
+  tab = visit(has_touch: true)
+  tab.click("Double")
+  choose_shape(tab, "Spiral")
+  jump_to(tab, 160)
+  tab.press("k")
+  for tick in [160, 0] {
+    jump_to(tab, tick)
+    expect_controls_in_every_window(tab)
+  }
+}
+
 test "the view holds still under a finger though the card shrinks, and stays where it's slid" {
   set_time_limit(12m)
   tab = visit(390, 720, has_touch: true)
