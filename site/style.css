@@ -85,7 +85,7 @@ dialog > footer { position: sticky; bottom: -1.5rem; margin-bottom: -1.5rem; pad
 .timeline:has(.badge) { flex-grow: 1; max-width: 48rem; }
 .timeline:has(.badge):has(+ .touring) { flex-basis: 48rem; }
 .timeline .badge { flex: none; font-size: 0.85rem; color: #ffd59e; background: #f5b56b26; }
-.age { display: grid; flex: none; width: 9.5rem; margin: 0; line-height: 1.2; white-space: nowrap; }
+.age { display: grid; flex: 0 1 9.5rem; margin: 0; line-height: 1.2; white-space: nowrap; }
 .age b { font-weight: 500; font-variant-numeric: tabular-nums; }
 
 .toolbox { flex-wrap: wrap; justify-content: center; gap: 0.15rem; }
@@ -99,10 +99,13 @@ dialog > footer { position: sticky; bottom: -1.5rem; margin-bottom: -1.5rem; pad
   align-self: flex-end;
   gap: 0.6rem;
   width: 19rem;
+  min-height: 0;
   padding: 0.8rem 1rem;
-  overflow: auto;
 }
-.knot > * { flex: none; margin: 0; }
+.knot > *, .story > * { flex: none; margin: 0; }
+/* Short of room, it's the story that scrolls, so that the name and the buttons stay in sight. */
+.knot .story { display: flex; flex: 0 1 auto; flex-direction: column; gap: inherit; overflow: auto; }
+.unfold { display: none; }
 .knot header { display: flex; align-items: center; justify-content: space-between; }
 .knot h2 { margin: 0; font: 400 1.4rem Georgia, "Times New Roman", serif; color: #5cf2d0; }
 .knot figcaption { display: flex; justify-content: space-between; font-size: 0.8rem; color: #b9b3d4; }
@@ -112,14 +115,14 @@ dialog > footer { position: sticky; bottom: -1.5rem; margin-bottom: -1.5rem; pad
 
 @media (max-width: 40rem) {
   .knot { gap: 0.3rem; width: 100%; padding-block: 0.5rem; font-size: 0.85rem; }
-  /* A card takes the heading's place, apart from the caption about a shape, and the tries. */
-  .knot small, main:has(.knot) :is(h1, .census, .help, header:not(.has-shape) hgroup) { display: none; }
-  main:has(.knot) > header:not(.has-shape, :has(.tries, dialog)) { display: none; }
-  main:has(.knot) > header { align-items: center; background: linear-gradient(#03040ce6 70%, transparent); }
+  /* A card takes the heading's place, apart from the caption about a shape, and the buttons. */
+  .knot small, main:has(.knot) :is(h1, .census, header:not(.has-shape) hgroup) { display: none; }
+  main:has(.knot) > header { align-items: center; justify-content: end; background: linear-gradient(#03040ce6 70%, transparent); }
   main:has(.knot) hgroup { flex-basis: 0; font-size: 0.85rem; }
-  .tries { margin: 0 0 0 auto; }
+  .tries { margin: 0; }
+  main:has(.knot) .help { align-self: flex-start; margin: 0; }
   /* The top corner is the one place that no shape reaches. */
-  main:not(:has(.knot)) .tries { position: absolute; top: 0.7rem; right: 1.25rem; }
+  main:not(:has(.knot)) .tries { position: absolute; top: 0.3rem; right: 1.25rem; }
   header:has(.tries) h1 { margin-right: 5rem; }
   .rivers { max-height: 3.5rem; }
   h1 { font-size: 1.25rem; }
@@ -132,10 +135,11 @@ dialog > footer { position: sticky; bottom: -1.5rem; margin-bottom: -1.5rem; pad
   .toolbox button.icon { width: 2.3rem; min-width: 0; }
   .gravity { margin: 0; }
   .gravity button { padding-inline: 0.45rem; }
-  .timeline { flex-wrap: wrap; }
+  .timeline { flex-wrap: wrap; column-gap: 0.2rem; }
+  .timeline .primary { width: 8.1rem; padding-inline: 0; font-size: 0.9rem; }
   .timeline input { order: 1; flex-basis: calc(100% - 9rem); }
   .timeline .badge { order: 1; }
-  .age { flex: 1; width: 0; font-size: 0.8rem; }
+  .age { flex: 1; width: 0; margin-left: 0.2rem; font-size: 0.8rem; white-space: normal; }
   .age small { display: none; }
 }
 
@@ -143,8 +147,35 @@ dialog > footer { position: sticky; bottom: -1.5rem; margin-bottom: -1.5rem; pad
   main > footer { margin-inline: -1.25rem; }
 }
 
-/* On a phone's side, a second row of tools would cover the middle of the mist. */
-@media (40rem < width <= 62rem) and (max-height: 30rem) {
-  .toolbox button { padding-inline: 0.45rem; font-size: 0.85rem; }
-  .toolbox button:not(.icon) svg { display: none; }
+/* In a small window, the card folds to one row. Opened, it still leaves a strip of the sky. */
+@media (height <= 30rem), (width <= 68rem) and (height < 40rem), (width <= 50rem) and (height < 44rem) {
+  .knot { display: grid; grid-template: auto minmax(0, 1fr) / 1fr auto auto auto; gap: 0 0.2rem; padding: 0.3rem 0.3rem 0.3rem 0.8rem; font-size: 0.85rem; }
+  .knot header { display: contents; }
+  .knot h2 { align-self: center; font-size: 1.2rem; }
+  .knot button { align-self: center; }
+  .knot > button { grid-area: 1 / 2; padding-inline: 0.6rem; }
+  .knot > button svg, .knot small, .knot:not(.unfolded) .story { display: none; }
+  .unfold { display: inline-flex; grid-area: 1 / 3; }
+  .unfold + button { grid-area: 1 / 4; }
+  .knot .story { grid-area: 2 / 1 / 3 / -1; gap: 0.2rem; padding: 0.2rem 0.5rem 0 0; }
+  .rivers { max-height: 3.5rem; }
+  @media (width <= 40rem) { .knot { margin-bottom: 2.5rem; } }
+}
+
+/* On a phone's side, the heading is small and the tools take one row, to leave room for the mist. */
+@media (width > 40rem) and (height <= 30rem), (40rem < width <= 68rem) and (height < 36rem) {
+  main { gap: 0.4rem; padding: 0.4rem 0.6rem; }
+  main > header { gap: 0.6rem; margin: -0.4rem -0.6rem -1.2rem; padding: 0.4rem 0.6rem 1.2rem; }
+  h1 { font-size: 1.15rem; }
+  hgroup p { font-size: 0.85rem; line-height: 1.3; }
+  .census { gap: 0.9rem; }
+  .census dd { font-size: 1rem; }
+  .tries, .tries ~ .help { margin-top: 0; }
+  main > footer { gap: 0.3rem; }
+  footer > .panel:not(.touring) { padding: 0.25rem; }
+  @media (width <= 68rem) {
+    .toolbox button { padding-inline: 0.35rem; font-size: 0.8rem; }
+    .toolbox button:not(.icon) svg { display: none; }
+    .gravity { gap: 0.3rem; margin-left: 0.2rem; }
+  }
 }

@@ -152,6 +152,19 @@ test "in any window, the largest knot and its patch are in sight, and no control
   }
 }
 
+test "a folded card opens to tell its story, and still leaves the patch in sight" {
+  set_time_limit(12m)
+  tab = visit(375, 553, has_touch: true)
+  choose_shape(tab, "Star")
+  jump_to(tab, 160)
+  tab.press("k")
+  jump_to(tab, 0)
+  expect not tab.is_visible(css(".rivers"))
+  tab.tap("Its story")
+  expect tab.is_visible(css(".rivers")) and specks_on_card(tab) == 1013
+  expect_controls_in_every_window(tab)
+}
+
 test "the view holds still under a finger though the card shrinks, and stays where it's slid" {
   set_time_limit(12m)
   tab = visit(390, 720, has_touch: true)

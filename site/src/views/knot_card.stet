@@ -15,22 +15,36 @@ const name_middles: List<Text> = ["an", "ar", "el", "en", "id", "im", "or"]
 const name_ends: List<Text> = ["a", "ia", "is", "on", "e", "us"]
 
 pub view KnotCard(origins: Origins) {
+  // In a small window, the story is folded away until it's asked for.
+  var is_unfolded = false
   live specks = "{origins.knot.size.with_commas()} specks"
 
-  <aside class="knot panel" aria-label="The chosen knot">
+  <aside class="knot panel" class.unfolded={@is_unfolded} aria-label="The chosen knot">
     <header>
       <h2>{name_of(origins.knot.id)}</h2>
+      <button
+        class="unfold ghost icon small"
+        aria-label="Its story"
+        aria-expanded={@is_unfolded}
+        on.click={@is_unfolded = not @is_unfolded}
+      >
+        <Icon name={if @is_unfolded { icons.chevron_up } else { icons.chevron_down }}/>
+      </button>
       <button class="ghost icon small" aria-label="Let go" on.click={tracing.let_go()}>
         <Icon name={icons.x}/>
       </button>
     </header>
-    if tracing.is_outdated {
-      <p>
-        "These {@specks} made this knot before a change to the mist or to gravity. See where they go now."
-      </p>
-    } else {
-      <p>"{@specks} at {age_at(origins.tick)}. {ancestry(origins.branches.size - 1)}"</p>
-      <Rivers branches={origins.branches} now={clock.tick}/>
+    <div class="story">
+      if tracing.is_outdated {
+        <p>
+          "These {@specks} made this knot before a change to the mist or to gravity. See where they go now."
+        </p>
+      } else {
+        <p>"{@specks} at {age_at(origins.tick)}. {ancestry(origins.branches.size - 1)}"</p>
+        <Rivers branches={origins.branches} now={clock.tick}/>
+      }
+    </div>
+    if not tracing.is_outdated {
       if clock.goal < origins.tick {
         <button on.click={clock.head_for(origins.tick, :tracing)}>
           <Icon name={icons.fast_forward}/>"Watch it form"
