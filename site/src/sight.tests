@@ -3,6 +3,7 @@
 import math { tau }
 import shading { direction, vec2 }
 import test_tabs { BoundingBox, BrowserTab, css, role, wait }
+import ./mist/shapes { Shape }
 import ./picture/highlight
 import ./visits { choose_shape, exact_color, jump_to, look, tap, touch, visit }
 
@@ -121,6 +122,47 @@ fn expect_controls_in_sight(tab: BrowserTab) {
   expect (sky, tab.overflows_horizontally(css("button, .age, .panel"))) == (sky, false)
   for box in tab.bounding_boxes(css(".panel button, .panel input")) {
     expect panels.any(panel => is_inside(box, panel))
+  }
+}
+
+// The star's top tip and the notch between its feet are 148 cells apart, down the window's middle.
+fn stars_dots(tab: BrowserTab, width: Int, height: Int) -> List<(Int, Int)> {
+  look(tab)
+  rows = List.filled_by(height, y => y).filter(y => [-2, -1, 0, 1, 2].any(off => {
+    seen = exact_color(tab, (width / 2 + off, y))
+    seen.g > max(seen.r + 20, 180)
+  }))
+
+  (top, scale) = (F32(rows[0] + 1), F32(rows[rows.size - 1] - rows[0] - 2) / 148)
+  Shape.star.outline().map(dot => {
+    at = vec2(F32(width) / 2, top) + (dot - vec2(256, 36)) * scale
+    (at.x.to_int_clamped(), at.y.to_int_clamped())
+  })
+}
+
+test "on a small phone, all of a shape can be drawn along, and every tool can be chosen" {
+  set_time_limit(12m)
+  (width, height) = each((667, 375), (800, 390), (375, 553))
+  tab = visit(width, height, has_touch: true)
+  for label in ["Heart", "Spiral", "Bow", "Star"] {
+    choose_shape(tab, label)
+    wait(3s)
+  }
+
+  dots = stars_dots(tab, width, height)
+  expect_clear(tab, dots)
+  (xs, ys) = (dots.map(at => at.0).sorted(), dots.map(at => at.1).sorted())
+  expect xs[xs.size - 1] - xs[0] >= 140 and ys[ys.size - 1] - ys[0] >= 140
+  touch(tab, dots.max_by(at => at.1) else panic("no dots"))
+  expect tab.is_enabled("Undo")
+
+  expect_controls_in_sight(tab)
+  for (tool, gravity) in [
+    ("Spread", "Half"), ("Thumb", "Double"), ("Slide", "Ours"), ("Gather", "Half"),
+  ] {
+    tab.tap(tool)
+    tab.tap(gravity)
+    expect tab.texts(css(".toolbox [aria-pressed=true]")) == [tool, gravity]
   }
 }
 
