@@ -5,7 +5,7 @@ import shading { direction, vec2 }
 import test_tabs { BoundingBox, BrowserTab, css, role, wait }
 import ./mist/shapes { Shape }
 import ./picture/highlight
-import ./visits { choose_shape, exact_color, jump_to, look, tap, touch, visit }
+import ./visits { choose_shape, exact_color, jump_to, look, tap, touch, try_at, visit }
 
 with test_tabs
 
@@ -191,6 +191,20 @@ test "in any window, the largest knot and its patch are in sight, and no control
   for tick in [160, 0] {
     jump_to(tab, tick)
     expect_controls_in_every_window(tab)
+  }
+}
+
+test "in any window, each shape's dots are in sight at the start, and no control is lost" {
+  set_time_limit(12m)
+  tab = visit(has_touch: true)
+  try_at(tab, "Heart")
+  expect_controls_in_every_window(tab)
+  for (width, height) in [(360, 550), (660, 360)] {
+    tab.resize(width, height)
+    for shape in Shape.all {
+      choose_shape(tab, shape.label)
+      wait(3s)
+    }
   }
 }
 

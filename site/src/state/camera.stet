@@ -67,6 +67,11 @@ tested claim if @course is :knot and @has_settled and tracing.subject is some(li
     and (@goal.zoom == @farthest_zoom or tracing.is_all_clear(@screen, @lens))
 }
 
+// In the opening view at the start, every dot of the chosen shape can be seen and touched.
+tested claim if @course is :home and @has_settled and clock.is_at_start and not @wants_all {
+  challenge.outline.all(dot => @screen.is_clear(dot, @lens))
+}
+
 // The zoom doesn't glide when the window is resized, since that would leave things outside it for a
 // while.
 pub fn fit(new_screen: Screen) {
