@@ -20,6 +20,15 @@ pub fn Subject.of_specks(places: [Place], patch: [Place]) -> Subject {
   Subject { bounds: bounds_of(places + patch).grown(1), heart: Knot(0, places, false).center }
 }
 
+pub fn Subject.of_dots(dots: [Vec2]) -> Subject {
+  var bounds = Area { low: dots[0], high: dots[0] }
+  for dot in dots {
+    bounds = Area { low: bounds.low.min(dot), high: bounds.high.max(dot) }
+  }
+
+  Subject { bounds, heart: bounds.middle() }
+}
+
 // Draws back from the usual aim no farther than it has to, and then slides no farther than it has
 // to. It keeps off the heading's words too, if there's room.
 pub fn aim_at(subject: Subject, usual: Aim, screen: Screen, time: F64) -> Aim {

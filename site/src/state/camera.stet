@@ -1,6 +1,6 @@
 // What the window looks at.
 import shading { Vec2, clamp, exp, mix, vec2 }
-import ../picture/aiming { aim_at }
+import ../picture/aiming { Subject, aim_at }
 import ../picture/framing { Aim, opening_size, zoom_to_fit }
 import ../picture/lens { between, space_size }
 import ../picture/screen { Screen }
@@ -10,6 +10,9 @@ import ./easel
 import ./tracing
 
 const closest_zoom: F32 = 10
+
+// A shape's dot reaches about this many pixels from its middle.
+const dot_radius: F32 = 3
 
 var screen = Screen { size: vec2(1280, 800) }
 live aspect = @screen.aspect()
@@ -22,8 +25,8 @@ var aim = Aim {}
 var course = Course.home
 
 live goal = match @course {
-  :home => Aim { zoom: @home_zoom }
-  :knot => knot_aim() else Aim { zoom: @home_zoom }
+  :home => @home
+  :knot => knot_aim() else @home
   :away(there) => there
 }
 
@@ -38,6 +41,19 @@ live home_zoom = if @wants_all {
   min(zoom_to_fit(@aspect, shape.extent()), 1)
 } else {
   1
+}
+
+// At the start, the opening view makes way if a control would cover any of the shape.
+live home = {
+  usual = Aim { zoom: @home_zoom }
+  usual_lens = usual.lens(@aspect, 0.0)
+  is_covered =
+    challenge.outline.any(dot => not @screen.is_clear(dot, usual_lens, margin: dot_radius))
+  if clock.is_at_start and not @wants_all and is_covered {
+    aim_at(Subject.of_dots(challenge.outline), usual, @screen, 0.0)
+  } else {
+    usual
+  }
 }
 
 pub live lens = @aim.lens(@aspect, clock.time)
