@@ -200,6 +200,11 @@ test "a change of gravity leaves the same specks lit, and takes away the card's 
       "These 1,013 specks made this knot before a change to the mist or to gravity. See where they go now.",
     ]
 
+  // The view has followed them. Slid away and back at the start, it stays on the patch.
+  jump_to(tab, 0)
+  for key in ["left", "right"] { tab.press_in(css("canvas"), key) }
+  jump_to(tab, 160)
+
   // They're lit wherever Double has taken them. Where two tints overlap, their colors blend.
   look(tab)
   places = foresee(160, strength: :double).1.places.map(unpack)
