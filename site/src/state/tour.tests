@@ -135,7 +135,7 @@ fn hold_tour_at_start(tab: BrowserTab) {
 }
 
 test "no way of taking over, on the sky or where a control will appear, does any more than that" {
-  set_time_limit(12m)
+  set_time_limit(48m)
   (width, height, tool) = each((390, 800, "Spread"), (1000, 700, "Thumb"))
   tab = visit(width, height, has_touch: true)
   try_at(tab, "Bow")

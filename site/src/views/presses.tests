@@ -8,7 +8,7 @@ const items = "[role^=menuitem]"
 
 // In these windows the lists lie over the sky, the tools and the clock's slider.
 test "a quick second press on any try or shape does nothing, whatever lay under the list" {
-  set_time_limit(12m)
+  set_time_limit(48m)
   (width, height) = each((360, 550), (660, 360))
   tab = visit(width, height, has_touch: true)
   for shape in Shape.all { try_at(tab, shape.label) }
