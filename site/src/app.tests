@@ -1,7 +1,7 @@
 // Tests of the page as a whole. Those of a single feature are beside it, in state/ and views/.
 import shading { Vec2, direction }
 import test_tabs { BrowserTab, css, open_tab, wait }
-import ./visits { brightness, color, foresee, jump_to, look, pixel_of, tap, visit }
+import ./visits { brightness, census, color, foresee, jump_to, look, pixel_of, tap, visit }
 
 with test_tabs
 
@@ -65,6 +65,18 @@ test "the clock's button says what it will do" {
   expect tab.texts(button) == ["Watch again"]
   jump_to(tab, 0)
   expect tab.texts(button) == ["Start the clock"]
+}
+
+test "Watch again runs the clock from the start, and on to the same today" {
+  set_time_limit(12m)
+  tab = visit()
+  jump_to(tab, 160)
+  tab.click("Watch again")
+  wait(5s)
+  expect tab.value("Time") == "20" and tab.texts(css(".age b")) == ["935 million years"]
+  expect tab.is_visible("Pause")
+  wait(36s)
+  expect tab.value("Time") == "160" and census(tab) == ["131,072", "336", "84"]
 }
 
 test "the picture comes back after the GPU is lost" {

@@ -25,6 +25,33 @@ test "left alone, the page grows a web, traces a knot and starts another, until 
   expect not tab.is_visible("Touch anywhere to take over")
 }
 
+test "moving the mouse puts the tour off but doesn't end it, and turning the wheel does" {
+  set_time_limit(12m)
+  tab = visit()
+  wait(40s)
+  tab.point_at(css("canvas"), 300.0, 300.0)
+  wait(55s)
+  expect not tab.is_visible("Touch anywhere to take over")
+  wait(10s)
+  expect tab.is_visible("Touch anywhere to take over")
+
+  tab.point_at(css("canvas"), 600.0, 350.0)
+  expect tab.is_visible("Touch anywhere to take over")
+  tab.scroll_by(css("canvas"), 0.0, -100.0)
+  expect not tab.is_visible("Touch anywhere to take over")
+}
+
+test "with reduced motion, the tour begins only when it's asked for" {
+  set_time_limit(12m)
+  tab = visit()
+  tab.set_reduced_motion(true)
+  wait(130s)
+  expect not tab.is_visible("Touch anywhere to take over") and tab.value("Time") == "0"
+  tab.click("About this exhibit")
+  tab.click("Watch the tour")
+  expect tab.is_visible("Touch anywhere to take over") and tab.is_visible("Pause")
+}
+
 // Each of the tour's rounds begins by running the clock, and ends with a new drawing.
 fn wait_for_drawings(tab: BrowserTab, count: Int) {
   for _ in 0..=count {

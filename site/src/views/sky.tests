@@ -1,6 +1,8 @@
 import random
 import test_tabs { BrowserTab, css, wait }
-import ../visits { brightness, drag, fitted_pixel_of, foresee, jump_to, look, pixel_of, tap, visit }
+import ../visits {
+  brightness, census, drag, fitted_pixel_of, foresee, jump_to, look, pixel_of, tap, visit,
+}
 
 with test_tabs
 
@@ -184,4 +186,20 @@ test "Space chooses the knot that has been slid to the middle" {
   tab.press_in(css("canvas"), "space")
   wait(1s)
   expect tab.texts(css(".knot p")).map(text => text.cut(' ').0.to_int()) == [knot.size]
+}
+
+test "Slide only moves the view, and a right click with Gather leaves the mist alone" {
+  set_time_limit(12m)
+  tab = visit()
+  tab.click("Slide")
+  drag(tab, (300, 300), (600, 350))
+  tap(tab, (500, 350))
+  tab.press_in(css("canvas"), "space")
+  expect tab.is_enabled("See all of space") and tab.is_disabled("Undo")
+
+  tab.click("Gather")
+  tab.right_click(css("canvas"))
+  expect tab.is_disabled("Undo")
+  jump_to(tab, 160)
+  expect census(tab) == ["131,072", "336", "84"]
 }
