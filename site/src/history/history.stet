@@ -1,4 +1,5 @@
 // Works out a universe's history, a tick at a time. The page runs this as Wasm, in a worker.
+import ../geometry/packing { pack }
 import ../mist/mist { Mist, Rippler }
 import ../physics/gravity { Gravity, Strength }
 import ../physics/universe { Universe }
@@ -10,7 +11,7 @@ import ../rules/space { Place }
 import ./family { Branch, Record }
 import ./knots { Knot }
 import ./lineage { Lineage }
-import ./snapshot { Snapshot, pack }
+import ./snapshot { Snapshot }
 
 // Where the specks were at one tick, and how they were linked. Only the proof keeps this.
 pub spec data Past { places: List<Place>, groups: Groups }

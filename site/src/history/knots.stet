@@ -1,5 +1,6 @@
 // Where a knot is, and how large.
 import shading { Vec2, vec2 }
+import ../geometry/cells { in_cells, in_units, step_in_cells }
 import ../picture/screen { Area }
 import ../rules/space { Place, columns, height, rows, units_per_cell, width }
 
@@ -11,19 +12,16 @@ pub fn Knot.new(id: Int, places: [Place], has_just_merged: Bool) -> Knot {
   claim result.id == id and result.size == places.size and result.has_just_merged == has_just_merged
 
   origin = origin_for(places)
-  offsets = places.map(place => in_cells(origin.step_to(place).x, origin.step_to(place).y))
+  offsets = places.map(place => step_in_cells(origin.step_to(place)))
   var middle: Vec2 = Vec2.zero()
   for offset in offsets { middle += offset / F32(places.size) }
 
   radius = (offsets.sum(offset => (offset - middle).length_squared()) / F32(places.size)).sqrt()
-  Knot {
-    id,
-    size: places.size,
-    center: in_cells(origin.x, origin.y) + middle,
-    radius,
-    has_just_merged,
-  }
+  Knot { id, size: places.size, center: in_cells(origin) + middle, radius, has_just_merged }
 }
+
+// A knot of so many specks is ringed at this radius, and can be touched anywhere inside that.
+pub fn ring_radius(size: F32) -> F32 { 1.5 + size.sqrt() * 0.2 }
 
 // A knot may lie across an edge, so its specks are measured from one of their own. But from the rim
 // of a very large patch, the shortest way to the far side would be around the back of space.
@@ -34,12 +32,7 @@ fn origin_for(places: [Place]) -> Place {
     step.x.abs() < width / 4 and step.y.abs() < height / 4
   })
 
-  if is_small { return first }
-  middle = bounds_of(places).middle() * units_per_cell
-  Place {
-    x: middle.x.to_int_clamped().floor_mod(width),
-    y: middle.y.to_int_clamped().floor_mod(height),
-  }
+  if is_small { first } else { in_units(bounds_of(places).middle()) }
 }
 
 // The smallest rectangle of whole cells that has all of these places. It may run past an edge.
@@ -66,5 +59,3 @@ fn all_but_widest_gap(is_taken: [Bool]) -> (Int, Int) {
 
   (start, start + lap - widest)
 }
-
-fn in_cells(x: Int, y: Int) -> Vec2 { vec2(F32(x), F32(y)) / F32(units_per_cell) }

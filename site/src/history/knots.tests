@@ -1,4 +1,4 @@
-import ../picture/lens { shortest }
+import ../geometry/cells { shortest }
 import ../rules/space { Step }
 
 test "a knot that lies across an edge is centered there, and not in the middle of space" {
@@ -18,7 +18,7 @@ test "a knot is measured the same wherever it lies, and whichever speck is first
   }))
 
   knot = Knot(0, places, false)
-  expect shortest(knot.center - in_cells(corner.x, corner.y) - vec2(3, 4)).length() < 0.001
+  expect shortest(knot.center - in_cells(corner) - vec2(3, 4)).length() < 0.001
   expect (knot.radius - 5).abs() < 0.001
 }
 
@@ -32,5 +32,5 @@ test "a patch that's over half as tall as space is centered, whichever speck is 
   }))
 
   center = Knot(0, places, false).center
-  expect shortest(center - in_cells(corner.x, corner.y) - vec2(0, 100)).length() < 0.01
+  expect shortest(center - in_cells(corner) - vec2(0, 100)).length() < 0.01
 }

@@ -1,10 +1,11 @@
 // Which knot a touch is meant for.
 import shading { Vec2 }
-import ../picture/lens { shortest }
-import ../picture/rings
+import ../geometry/cells { in_units, shortest }
+import ../geometry/packing { place_of, unpack }
 import ../rules/clusters { loose }
-import ../rules/space { Place, height, units_per_cell, width }
-import ./snapshot { Snapshot, place_of, unpack }
+import ../rules/space { Place }
+import ./knots { ring_radius }
+import ./snapshot { Snapshot }
 
 // The knot that has the nearest speck, if the touch is within reach of that speck, or of the inside
 // of a ring. The place and the reach are in cells.
@@ -12,7 +13,7 @@ pub fn knot_at(snapshot: Snapshot, place: Vec2, reach: F32) -> Size? {
   speck = try nearest_member(snapshot, in_units(place))
   is_near_speck = shortest(unpack(snapshot.places[speck]) - place).length() <= reach
   is_near_ring = snapshot.knots.any(
-    knot => shortest(knot.center - place).length() <= rings.radius_for(F32(knot.size)) + reach
+    knot => shortest(knot.center - place).length() <= ring_radius(F32(knot.size)) + reach
   )
   if is_near_speck or is_near_ring { Int(snapshot.cluster_of[speck]) } else { none }
 }
@@ -37,12 +38,4 @@ fn nearest_member(snapshot: Snapshot, place: Place) -> Size? {
 fn remoteness(snapshot: Snapshot, speck: Int, place: Place) -> Int {
   step = place.step_to(place_of(snapshot.places[speck]))
   Int(step.x) * step.x + Int(step.y) * step.y
-}
-
-// A touch may be any number of laps past an edge.
-fn in_units(place: Vec2) -> Place {
-  Place {
-    x: (place.x * units_per_cell).to_int_clamped().floor_mod(width),
-    y: (place.y * units_per_cell).to_int_clamped().floor_mod(height),
-  }
 }

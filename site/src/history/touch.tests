@@ -1,8 +1,9 @@
 import shading { direction, vec2 }
+import ../geometry/packing { pack }
 import ../rules/clusters { unlit }
+import ../rules/space { units_per_cell }
 import ../visits { foresee }
 import ./knots { Knot }
-import ./snapshot { pack }
 
 // Each knot is given as the cells that its specks are in. There's also a loose speck at (93, 100).
 fn snapshot_of(knots: [List<(Int, Int)>]) -> Snapshot {

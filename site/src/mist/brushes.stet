@@ -1,7 +1,7 @@
 // The marks that a visitor can make. Places and lengths here are in cells.
 import math { tau }
-import shading { Vec2, direction, floor, noise, smoothstep, vec2 }
-import ../picture/lens { space_size }
+import shading { Vec2, direction, noise, smoothstep, vec2 }
+import ../geometry/cells { within_space }
 import ../rules/imprint { Imprint, deepest }
 import ../rules/space { cell_at }
 
@@ -46,7 +46,7 @@ pub fn stroke(edit imprint: Imprint, from: Vec2, to: Vec2, depth: F32) -> ignora
 // A whorl: one ridge that winds outward in a slightly wobbly oval.
 pub fn thumbprint(edit imprint: Imprint, center: Vec2, radius: F32) {
   // The wobble goes by the place in space, whichever repeat was pressed.
-  inside = center - (center / space_size).map(floor) * space_size
+  inside = within_space(center)
   stamp(edit imprint, center, radius, offset => {
     oval = offset.rotate(direction(0.45)) * vec2(1, 1.3)
     wobble = noise((inside + offset) / 45) * 0.7

@@ -1,6 +1,7 @@
 // The young universe: ripples that chance put there, and the ones that visitors pressed on top.
 import random
-import shading { smoothstep, vec2 }
+import shading { smoothstep }
+import ../geometry/cells { space_middle }
 import ../physics/expansion { first_scale }
 import ../physics/fourier { Filter }
 import ../rules/imprint { Imprint, deepest }
@@ -16,7 +17,7 @@ pub data Mist { seed: Int, imprint: Imprint = Imprint.blank() }
 // The mist that the page opens with has one great thumbprint in the middle.
 pub fn Mist.opening() -> Mist {
   var opening = Mist { seed: 1 }
-  brushes.thumbprint(edit opening.imprint, vec2(columns, rows) / 2, 125)
+  brushes.thumbprint(edit opening.imprint, space_middle, 125)
   opening
 }
 

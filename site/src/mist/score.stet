@@ -1,6 +1,6 @@
 // How well today's web has followed a shape.
 import shading { Vec2, vec2 }
-import ../history/snapshot { place_of, unpack }
+import ../geometry/packing { place_of, unpack }
 import ../rules/matter { home }
 import ../rules/space { cell_at, columns, rows, units_per_cell }
 import ./shapes { Shape }

@@ -1,4 +1,4 @@
-import ../history/snapshot { pack }
+import ../geometry/packing { pack }
 import ../rules/matter { Matter, home, speck_count }
 import ../rules/space { Step }
 

@@ -1,7 +1,7 @@
 // Shapes to try to grow.
 import math { tau }
 import shading { Vec2, cos, direction, floor, fract, sin, vec2 }
-import ../rules/space { columns, rows }
+import ../geometry/cells { space_middle }
 
 const point_spacing: F32 = 5
 
@@ -16,7 +16,7 @@ pub table Shape | label: Str {
 pub fn Shape.outline(self) -> List<Vec2> {
   var points = List<Vec2>()
   for thousandths in 0..1000 {
-    point = vec2(columns, rows) / 2 + @point_at(F32(thousandths) / 1000)
+    point = space_middle + @point_at(F32(thousandths) / 1000)
     if points.last() is some(last) and (point - last).length() < point_spacing { continue }
     points.push(point)
   }
@@ -27,7 +27,7 @@ pub fn Shape.outline(self) -> List<Vec2> {
 // The size of the smallest box around the middle of space that has the whole outline in it.
 pub fn Shape.extent(self) -> Vec2 {
   var reach: Vec2 = Vec2.zero()
-  for point in @outline() { reach = reach.max((point - vec2(columns, rows) / 2).abs()) }
+  for point in @outline() { reach = reach.max((point - space_middle).abs()) }
   reach * 2
 }
 

@@ -1,4 +1,4 @@
-import ../history/snapshot { pack }
+import ../geometry/packing { pack }
 import ../physics/expansion { today }
 import ../physics/gravity { Gravity }
 import ../physics/universe { Universe }

@@ -1,9 +1,9 @@
 // Where to aim the camera, so that something is in the window and behind no control.
 import shading { Vec2, vec2 }
+import ../geometry/cells { shortest, space_size }
 import ../history/knots { Knot, bounds_of }
 import ../rules/space { Place }
 import ./framing { Aim, window_size, zoom_to_fit }
-import ./lens { shortest, space_size }
 import ./screen { Area, Screen, clearings }
 
 // So many pixels are left around what's shown.

@@ -1,4 +1,4 @@
-import ../history/snapshot { pack, place_of, unpack }
+import ../geometry/packing { as_drawn, place_of }
 import ../rules/matter { home }
 import ../visits { foresee }
 
@@ -29,7 +29,7 @@ test "under Double, each of today's 212 knots is shown clear, with all of its pa
     for screen in screens {
       lens =
         aim_at(Subject.of_specks(places, patch), usual, screen, 160.0).lens(screen.aspect(), 160.0)
-      expect (places + patch).all(place => screen.is_clear(unpack(pack(place)), lens))
+      expect (places + patch).all(place => screen.is_clear(as_drawn(place), lens))
     }
   }
 }

@@ -1,8 +1,9 @@
 // How much of space a window shows. `aspect` is the window's width over its height, and a zoom of 1
 // is the view that the page opens with.
 import shading { Vec2, mix, vec2 }
+import ../geometry/cells { space_middle, space_size }
 import ../physics/expansion { today }
-import ./lens { Lens, space_size }
+import ./lens { Lens }
 
 // Space grows fiftyfold, which no window could show, so its picture grows by much less.
 const first_swelling: F32 = 0.78
@@ -12,7 +13,7 @@ const last_swelling: F32 = 1.14
 const elbow_room: F32 = 1.04
 
 // The center may be any number of laps past an edge.
-pub data Aim { center: Vec2 = space_size / 2, zoom: F32 = 1 }
+pub data Aim { center: Vec2 = space_middle, zoom: F32 = 1 }
 
 pub fn Aim.lens(self, aspect: F32, time: F64) -> Lens {
   Lens { center: @center, size: window_size(aspect, @zoom, time) }

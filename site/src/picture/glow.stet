@@ -2,7 +2,8 @@
 // as space expands. Matter warms again where it piles up, through violet and gold to white.
 import graphics { Frame, Texture }
 import shading { Rgb, Rgba, Vec2, clamp, exp, log2, mix, rgb, smoothstep, transparent, vec2 }
-import ./lens { Lens, shortest, space_size }
+import ../geometry/cells { shortest, space_size }
+import ./lens { Lens }
 
 const night = rgb(0.001, 0.0015, 0.005)
 const smoke = rgb(0.035, 0.026, 0.16)

@@ -2,10 +2,11 @@
 import gpu
 import graphics { RenderPass, Sampler, Texture }
 import shading { Quad, Rgb, Vec2, fract, smoothstep, srgb }
+import ../geometry/cells { space_size }
 import ../rules/clusters { tint_count, unlit }
 import ../rules/matter { speck_count }
 import ../rules/space { columns }
-import ./lens { Lens, space_size }
+import ./lens { Lens }
 
 const tint_colors: [u32; tint_count] = [
   0x5cf2d0, 0xff7eb6, 0xffe066, 0x7db8ff, 0xff9a57, 0xb4f25c, 0xcf9bff,

@@ -3,13 +3,15 @@ import browser
 import gpu
 import graphics { Frame, Sampler, Texture }
 import shading { Vec2, black, exp, transparent }
-import ../history/snapshot { Snapshot, unpack }
+import ../geometry/cells { between }
+import ../geometry/packing { unpack }
+import ../history/snapshot { Snapshot }
+import ../history/trace { Choice, Trace }
 import ../mist/score { Dot }
 import ../rules/matter { speck_count }
-import ../state/tracing { Choice, Trace }
 import ./glow { Densities }
 import ./highlight { Highlight }
-import ./lens { Lens, between }
+import ./lens { Lens }
 import ./marks
 import ./rings { Ring }
 import ./specks

@@ -1,5 +1,5 @@
 import shading { vec2 }
-import ../history/snapshot { pack }
+import ../geometry/packing { pack }
 import ../rules/matter { Matter }
 import ../rules/space { Step, cell_at, units_per_cell }
 

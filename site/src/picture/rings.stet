@@ -2,8 +2,9 @@
 import gpu
 import graphics { RenderPass }
 import shading { Quad, Rgba, Vec2, rgb, smoothstep }
-import ../history/knots { Knot }
-import ./lens { Lens, between }
+import ../geometry/cells { between }
+import ../history/knots { Knot, ring_radius }
+import ./lens { Lens }
 
 const knot_color = rgb(1, 0.75, 0.45)
 const guide_color = rgb(0.45, 1, 0.8)
@@ -26,7 +27,7 @@ pub fn around_knots(earlier: [Knot], later: [Knot], progress: F32) -> List<Ring>
     size = shading.mix(F32(from.size), F32(to.size), progress)
     Ring {
       center: between(from.center, to.center, progress),
-      radius: radius_for(size),
+      radius: ring_radius(size),
       color: knot_color.with_alpha(0.012 + 0.3 * smoothstep(120, 800, size)),
     }
   })
@@ -41,15 +42,13 @@ pub fn ripple(knot: Knot, age: F32) -> Ring {
   progress = age / ripple_ticks
   Ring {
     center: knot.center,
-    radius: radius_for(F32(knot.size)) * (0.5 + 2.5 * progress.sqrt()),
+    radius: ring_radius(F32(knot.size)) * (0.5 + 2.5 * progress.sqrt()),
     color: merger_color.with_alpha(0.8 * (1 - progress).powi(2)),
   }
 }
 
 // A dot of the outline that a visitor is trying to grow.
 pub fn guide_dot(center: Vec2) -> Ring { Ring { center, radius: 0.3, color: guide_color.opaque() } }
-
-pub fn radius_for(size: F32) -> F32 { 1.5 + size.sqrt() * 0.2 }
 
 pub fn draw(edit pass: RenderPass, rings: [Ring], lens: Lens, line_width: F32) {
   pass.draw_quads(

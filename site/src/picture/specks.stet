@@ -5,9 +5,9 @@ import gpu
 import graphics { RenderPass }
 import math { tau }
 import shading { Vec2, Vec3, direction, random, rgba, smoothstep, vec2 }
+import ../geometry/cells { shortest }
 import ../rules/matter { speck_count }
 import ../rules/space { cell_at, columns }
-import ./lens { shortest }
 
 // Neighbors that are this many cells apart have been flung different ways, and the sheet has torn.
 const tearing_length: F32 = 11

@@ -1,5 +1,5 @@
 // A small picture of all of space, in the colors of today's web. It's made without the GPU.
-import ../history/snapshot { place_of }
+import ../geometry/packing { place_of }
 import ../rules/space { columns, rows, units_per_cell }
 import ./glow
 

@@ -1,8 +1,8 @@
 // What the window looks at.
 import shading { Vec2, clamp, exp, mix, vec2 }
+import ../geometry/cells { between, space_middle, space_size }
 import ../picture/aiming { Subject, aim_at }
 import ../picture/framing { Aim, opening_size, zoom_to_fit }
-import ../picture/lens { between, space_size }
 import ../picture/screen { Screen }
 import ./challenge
 import ./clock
@@ -66,7 +66,7 @@ tested claim if @shows_all { @lens.size.x >= 512 and @lens.size.y >= 256 }
 // Once the camera has all but come home, each dot of the chosen shape is in the window.
 tested claim if @course is :home
     and @aim.zoom < @home_zoom * 1.01
-    and @lens.offset_of(space_size / 2).length() < 1 {
+    and @lens.offset_of(space_middle).length() < 1 {
   challenge.outline.all(dot => (@lens.uv_of(@lens.offset_of(dot)) - 0.5).max_abs_component() < 0.5)
 }
 

@@ -1,6 +1,6 @@
 import shading { floor, vec2 }
 import test_tabs { css, wait }
-import ../history/snapshot { unpack }
+import ../geometry/packing { unpack }
 import ../physics/expansion { today }
 import ../visits {
   DotLook, choose_shape, color, dot_look, dot_looks, draw_along, exact_color, fitted_pixel_of,

@@ -1,8 +1,9 @@
 // The knot that a visitor has touched, and where it came from.
 import shading { Vec2 }
+import ../geometry/packing { as_drawn, place_of }
 import ../history/history { Origins }
-import ../history/snapshot { pack, place_of, unpack }
 import ../history/touch { knot_at }
+import ../history/trace { Choice, Trace }
 import ../picture/aiming { Subject }
 import ../picture/lens { Lens }
 import ../picture/screen { Screen }
@@ -12,9 +13,6 @@ import ../rules/space { Place }
 import ./camera
 import ./clock
 import ./cosmos
-
-pub data Choice { revision: Int, tick: Size, cluster: Size }
-pub data Trace { choice: Choice, origins: Frozen<Origins> }
 
 // A choice is `wanted` until the worker has answered it.
 pub var wanted: Choice? = none
@@ -51,7 +49,7 @@ pub live subject: Subject? = if @lit_specks.is_empty() {
 }
 
 pub fn is_all_clear(screen: Screen, lens: Lens) -> Bool {
-  (@patch + @lit_places).all(place => screen.is_clear(unpack(pack(place)), lens))
+  (@patch + @lit_places).all(place => screen.is_clear(as_drawn(place), lens))
 }
 
 // Chooses the nearest knot, or lets go of the chosen one if there's none within reach.

@@ -1,9 +1,10 @@
 import shading { Vec2, vec2, vec3 }
 import test_tabs { BrowserTab, TestColor, css, wait }
+import ../geometry/cells { shortest }
+import ../geometry/packing { unpack }
 import ../history/knots { Knot }
 import ../history/snapshot { Snapshot }
 import ../picture/highlight
-import ../picture/lens { shortest }
 import ../rules/space { cell_at }
 import ../visits {
   census, color, drag, foresee, jump_to, look, named_gravity, pixel_of, tap, visit,
@@ -60,7 +61,7 @@ fn expect_ghosts(tab: BrowserTab, origins: Origins, snapshot: Snapshot, specks: 
   in_the_clear = specks.filter(speck => is_clear[speck])
   expect 5 < in_the_clear.count(speck => origins.lit[speck] == unlit) < in_the_clear.size - 5
   for speck in in_the_clear {
-    seen = color_near(tab, origins, unpack(pack(home(speck))), origins.tick)
+    seen = color_near(tab, origins, as_drawn(home(speck)), origins.tick)
     if origins.lit[speck] == unlit {
       expect seen.r + seen.g < 150
     } else {
@@ -85,7 +86,7 @@ fn deserted_homes(snapshot: Snapshot) -> List<Bool> {
   for place in snapshot.places.map(unpack) {
     for k in 0..9 {
       speck = cell_at(place.x.to_int_clamped() + k % 3 - 1, place.y.to_int_clamped() + k / 3 - 1)
-      if shortest(place - unpack(pack(home(speck)))).max_abs_component() <= 0.75 {
+      if shortest(place - as_drawn(home(speck))).max_abs_component() <= 0.75 {
         is_deserted[speck] = false
       }
     }
@@ -144,7 +145,7 @@ test "a patch that lies across an edge is drawn whole" {
 
   for side in sides {
     nearby =
-      side.filter(speck => shortest(unpack(pack(home(speck))) - origins.patch.center).length() < 12)
+      side.filter(speck => shortest(as_drawn(home(speck)) - origins.patch.center).length() < 12)
     expect_ghosts(tab, origins, snapshot, nearby)
   }
 }
