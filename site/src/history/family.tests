@@ -12,7 +12,6 @@ fn records_from(founders: [List<i32>]) -> List<Record> {
       id: lineage.ids[k],
       size: clusters.cluster_of.count(cluster => cluster == k),
       center: Vec2.zero(),
-      radius: 1,
       has_just_merged: false,
     })
 

@@ -1,4 +1,5 @@
 // Works out a universe's history, a tick at a time. The page runs this as Wasm, in a worker.
+import ../geometry/crowd { Crowd }
 import ../geometry/packing { pack }
 import ../mist/mist { Mist, Rippler }
 import ../physics/gravity { Gravity, Strength }
@@ -85,7 +86,7 @@ spec fn History.is_shown_by(self, snapshot: Snapshot) -> Bool {
 
 // Where a knot came from. `lit` has a tint for each of its specks, and `unlit` for the others.
 // `patch` measures those same specks where they began.
-pub data Origins { tick: Int, knot: Knot, patch: Knot, lit: List<u8>, branches: List<Branch> }
+pub data Origins { tick: Int, knot: Knot, patch: Crowd, lit: List<u8>, branches: List<Branch> }
 
 export fn History.new(mist: Mist) -> History {
   rippler = Rippler(mist.seed)
@@ -166,13 +167,14 @@ export fn History.origins(self, tick: Size, cluster: Size) -> Origins {
   // The card's knot and its patch are those of the lit specks.
   claim result.tick == tick and identical(result.knot, @records[tick].knots[cluster])
   claim result.knot.size == result.lit.count(tint => tint != unlit)
-  claim is_measured_from(result.patch, @records[tick].clusters.members()[cluster].map(home))
+  claim result.patch.size == @records[tick].clusters.members()[cluster].size
+  claim identical(result.patch, Crowd(@records[tick].clusters.members()[cluster].map(home)))
 
   (record, past) = (@records[tick], @records[..=tick])
   (knot, members) = (record.knots[cluster], record.clusters.members()[cluster])
   branches = family.branches_of(knot.id, past)
   lit = record.clusters.highlight(cluster, family.tints_of(members, branches, past))
-  Origins { tick, knot, patch: Knot(knot.id, members.map(home), false), lit, branches }
+  Origins { tick, knot, patch: Crowd(members.map(home)), lit, branches }
 }
 
 fn History.record(edit self) -> Snapshot {

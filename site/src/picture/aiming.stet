@@ -1,10 +1,11 @@
 // Where to aim the camera, so that something is in the window and behind no control.
 import shading { Vec2, vec2 }
+import ../geometry/area { Area }
 import ../geometry/cells { shortest, space_size }
-import ../history/knots { Knot, bounds_of }
+import ../geometry/crowd { Crowd, bounds_of }
 import ../rules/space { Place }
 import ./framing { Aim, window_size, zoom_to_fit }
-import ./screen { Area, Screen, clearings }
+import ./screen { Screen, clearings }
 
 // So many pixels are left around what's shown.
 const margin: F32 = 10
@@ -17,7 +18,7 @@ pub data Subject { bounds: Area, heart: Vec2 }
 
 // A knot's specks, and the patch where they began. Its rim glows a little past its cells.
 pub fn Subject.of_specks(places: [Place], patch: [Place]) -> Subject {
-  Subject { bounds: bounds_of(places + patch).grown(1), heart: Knot(0, places, false).center }
+  Subject { bounds: bounds_of(places + patch).grown(1), heart: Crowd(places).center }
 }
 
 pub fn Subject.of_dots(dots: [Vec2]) -> Subject {

@@ -25,7 +25,7 @@ test "under Double, each of today's 212 knots is shown clear, with all of its pa
   expect members.size == 212
   for specks in members {
     (places, patch) = (specks.map(speck => place_of(snapshot.places[speck])), specks.map(home))
-    usual = Aim { center: Knot(0, patch, false).center, zoom: 5 }
+    usual = Aim { center: Crowd(patch).center, zoom: 5 }
     for screen in screens {
       lens =
         aim_at(Subject.of_specks(places, patch), usual, screen, 160.0).lens(screen.aspect(), 160.0)

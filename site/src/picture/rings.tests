@@ -4,7 +4,7 @@ import ../physics/gravity { Strength }
 import ../visits { exact_color, fitted_pixel_of, foresee, jump_to, look, pixel_of, visit }
 
 fn knot_at(id: Int, x: F32, y: F32) -> Knot {
-  Knot { id, size: 100, center: vec2(x, y), radius: 1, has_just_merged: false }
+  Knot { id, size: 100, center: vec2(x, y), has_just_merged: false }
 }
 
 test "a ring follows its own knot, through an edge too, and goes when the knot does" {

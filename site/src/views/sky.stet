@@ -3,7 +3,8 @@
 import browser
 import shading { Vec2, vec2 }
 import extra/gestures
-import ../picture/screen { Area, Screen }
+import ../geometry/area { Area }
+import ../picture/screen { Screen }
 import ../state/camera
 import ../state/clock
 import ../state/easel

@@ -1,13 +1,13 @@
-import ../geometry/cells { shortest }
 import ../rules/space { Step }
+import ./cells { shortest }
 
-test "a knot that lies across an edge is centered there, and not in the middle of space" {
+test "a crowd that lies across an edge is centered there, and not in the middle of space" {
   places = [Place { x: 3 * units_per_cell, y: 0 }, Place { x: space.width - units_per_cell, y: 0 }]
-  knot = Knot(7, places, false)
-  expect knot.center == vec2(1, 0) and knot.radius == 2
+  crowd = Crowd(places)
+  expect crowd.center == vec2(1, 0) and crowd.radius == 2
 }
 
-test "a knot is measured the same wherever it lies, and whichever speck is first" (
+test "a crowd is measured the same wherever it lies, and whichever speck is first" (
   corner: Place,
   first: u8,
 ) {
@@ -17,12 +17,12 @@ test "a knot is measured the same wherever it lies, and whichever speck is first
     y: i32((k + first) / 2 % 2 * 8 * units_per_cell),
   }))
 
-  knot = Knot(0, places, false)
-  expect shortest(knot.center - in_cells(corner) - vec2(3, 4)).length() < 0.001
-  expect (knot.radius - 5).abs() < 0.001
+  crowd = Crowd(places)
+  expect shortest(crowd.center - in_cells(corner) - vec2(3, 4)).length() < 0.001
+  expect (crowd.radius - 5).abs() < 0.001
 }
 
-test "a patch that's over half as tall as space is centered, whichever speck is first" (
+test "a crowd that's over half as tall as space is centered, whichever speck is first" (
   corner: Place,
   first: u8,
 ) {
@@ -31,6 +31,6 @@ test "a patch that's over half as tall as space is centered, whichever speck is 
     y: i32((k + first) % 201 * units_per_cell),
   }))
 
-  center = Knot(0, places, false).center
+  center = Crowd(places).center
   expect shortest(center - in_cells(corner) - vec2(0, 100)).length() < 0.01
 }
