@@ -10,9 +10,10 @@ import ./state/clock
 import ./state/scene
 import ./state/tour
 import ./state/tracing
+import ./views/commands
 import ./views/heading { Heading }
-import ./views/help
 import ./views/knot_card { KnotCard }
+import ./views/layout
 import ./views/presses
 import ./views/sky { Sky }
 import ./views/timeline { Timeline }
@@ -51,7 +52,7 @@ task animate {
     camera.pass(seconds)
     tracing.pass(seconds)
     graphics.resize_to_display(canvas)
-    camera.fit(sky.measure(canvas))
+    camera.fit(layout.measure(canvas))
     if scene.current() is some(shown) { painter.draw(canvas, shown) }
   }
 }
@@ -63,7 +64,10 @@ view Page() {
     on.pointerdown={presses.begin(event)}
     on.pointerup={presses.end(event)}
     on.wheel={tour.give_way()}
-    on.keydown={help.press_key(event)}
+    on.keydown={
+      tour.give_way()
+      commands.run(event)
+    }
   >
     <Sky/>
     <Heading/>

@@ -11,6 +11,9 @@ const thumb_radius: F32 = 70
 // The last tool moves the view, and leaves the mist alone.
 pub type Tool = gather | spread | thumb | slide
 
+// Whatever draws a stroke: the mouse or a real finger, the keyboard's Space, or the tour.
+pub type Finger = pointer(id: Int) | keyboard | tour
+
 pub var tool = Tool.gather
 pub var mist = Mist.opening()
 pub var strength = Strength.ours
@@ -20,8 +23,8 @@ pub var revision = 0
 
 var earlier_mists = undo.History<Mist>.new(max_steps: 50)
 
-// Several people may smudge at once. This has where each one's pointer last dabbed.
-var strokes = Map<Int, Vec2>()
+// Several people may smudge at once. This has where each one's finger last dabbed.
+var strokes = Map<Finger, Vec2>()
 
 pub live can_undo = @earlier_mists.can_undo()
 pub live is_drawing = clock.is_at_start and not @strokes.is_empty()
@@ -42,29 +45,29 @@ pub fn choose_gravity(new_strength: Strength) {
   clock.reset()
 }
 
-pub fn press(pointer: Int, at: Vec2) {
+pub fn press(finger: Finger, at: Vec2) {
   begin_change()
   if @tool == :thumb {
     return brushes.thumbprint(edit @mist.imprint, at, thumb_radius)
   }
 
-  begin_stroke(pointer, at)
+  begin_stroke(finger, at)
 }
 
 // The stroke is undone along with the change that came before it.
-pub fn begin_stroke(pointer: Int, at: Vec2) {
+pub fn begin_stroke(finger: Finger, at: Vec2) {
   brushes.dab(edit @mist.imprint, at, @depth)
-  @strokes[pointer] = at
+  @strokes[finger] = at
   @revision += 1
 }
 
-pub fn drag(pointer: Int, to: Vec2) {
-  from = @strokes.get(pointer) else return
-  @strokes[pointer] = brushes.stroke(edit @mist.imprint, from, to, @depth)
+pub fn drag(finger: Finger, to: Vec2) {
+  from = @strokes.get(finger) else return
+  @strokes[finger] = brushes.stroke(edit @mist.imprint, from, to, @depth)
   @revision += 1
 }
 
-pub fn lift(pointer: Int) { _ = @strokes.swap_remove(pointer) }
+pub fn lift(finger: Finger) { _ = @strokes.swap_remove(finger) }
 
 // Wipes away every mark, and gives chance another throw.
 pub fn start_afresh() {

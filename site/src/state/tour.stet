@@ -9,9 +9,6 @@ import ./tracing
 
 const patience = 60s
 
-// No real pointer has this id.
-const unseen_finger = -1
-
 pub var is_on = false
 var signs_of_life = 0
 
@@ -21,7 +18,7 @@ pub fn notice_visitor() { @signs_of_life += 1 }
 
 pub fn give_way() {
   notice_visitor()
-  if @is_on { easel.lift(unseen_finger) }
+  if @is_on { easel.lift(:tour) }
   @is_on = false
 }
 
@@ -75,12 +72,12 @@ fn draw(shape: Shape) {
   easel.start_afresh()
   easel.choose_gravity(:ours)
   easel.choose(:gather)
-  easel.begin_stroke(unseen_finger, points[0])
+  easel.begin_stroke(:tour, points[0])
   for point in points {
-    easel.drag(unseen_finger, point)
+    easel.drag(:tour, point)
     await sleep(35ms)
   }
 
-  easel.lift(unseen_finger)
+  easel.lift(:tour)
   await sleep(2s)
 }

@@ -1,38 +1,13 @@
-// The keyboard's shortcuts, and the dialog that explains the exhibit.
+// The dialog that explains the exhibit.
 import icons { Icon }
 import widgets/dialog
-import widgets/shortcuts { Command }
-import ../state/clock
-import ../state/easel
+import widgets/shortcuts
 import ../state/tour
-import ../state/tracing
+import ./commands
 
-type Action = play | rewind | next_knot | let_go | undo | help
-
-const commands: List<Command<Action>> = [
-  Command { id: :play, label: "Start or pause the clock", keys: "p" },
-  Command { id: :rewind, label: "Go back to the mist", keys: "b" },
-  Command { id: :next_knot, label: "Choose the next largest knot", keys: "k" },
-  Command { id: :let_go, label: "Let go of the knot", keys: "escape" },
-  Command { id: :undo, label: "Undo a smudge", keys: "mod+z" },
-  Command { id: :help, label: "Show this help", keys: "?" },
-]
-
-var listener = shortcuts.Listener()
 var is_open = false
 
-pub fn press_key(event: KeyEvent) {
-  tour.give_way()
-  chosen = @listener.press(event, commands) else return
-  match chosen {
-    :play => clock.play_or_pause()
-    :rewind => clock.rewind()
-    :next_knot => tracing.choose_next()
-    :let_go => tracing.let_go()
-    :undo => if clock.is_at_start { easel.undo_change() }
-    :help => @is_open = true
-  }
-}
+pub fn open() { @is_open = true }
 
 task close_for_tour {
   run while tour.is_on
@@ -41,7 +16,7 @@ task close_for_tour {
 }
 
 pub view Help() {
-  <button class="help ghost icon" aria-label="About this exhibit" on.click={@is_open = true}>
+  <button class="help ghost icon" aria-label="About this exhibit" on.click={open()}>
     <Icon name={icons.info}/>
   </button>
   if @is_open {
@@ -62,7 +37,7 @@ pub view Help() {
       <p>
         "With a keyboard, Tab to the sky. The arrow keys slide it, + and − zoom, and Space touches it at the mark in the middle. Hold Space to draw."
       </p>
-      <shortcuts.Sheet commands={commands}/>
+      <shortcuts.Sheet commands={commands.all}/>
       <footer>
         <button on.click={tour.start()}>"Watch the tour"</button>
         <button class="primary" autofocus on.click={@is_open = false}>"Close"</button>

@@ -3,8 +3,6 @@
 import browser
 import shading { Vec2, vec2 }
 import extra/gestures
-import ../geometry/area { Area }
-import ../picture/screen { Screen }
 import ../state/camera
 import ../state/clock
 import ../state/easel
@@ -12,8 +10,6 @@ import ../state/tour
 import ../state/tracing
 import ./presses { fingertip }
 
-// Neither a real pointer nor the tour's has this id.
-const keyboard_finger = -2
 const middle: Vec2 = vec2(0.5, 0.5)
 
 pub var canvas: HTMLCanvasElement? = none
@@ -35,59 +31,40 @@ pub view Sky() {
     on.pointercancel={cancel(event)}
     on.wheel.prevent={steer(event, gestures.wheel(event, always_zooms: true))}
     on.keydown={press_key(event)}
-    on.keyup={if event.key == " " { easel.lift(keyboard_finger) }}
-    on.blur={easel.lift(keyboard_finger)}
+    on.keyup={if event.key == " " { easel.lift(:keyboard) }}
+    on.blur={easel.lift(:keyboard)}
   ></canvas>
   <div class="crosshair"></div>
 }
 
-// What lies over the sky, as the page is laid out now. A menu or the help is only there for a
-// moment.
-pub fn measure(sky: HTMLCanvasElement) -> Screen {
-  Screen {
-    size: area_of(sky).size().max(vec2(1, 1)),
-    controls: areas_of(".panel, .help, .tries"),
-    words: areas_of("hgroup, .census"),
-  }
-}
-
-fn areas_of(selector: Str) -> List<Area> {
-  document.query_selector_all(selector).map(it => area_of(it)).filter(area => not area.is_empty())
-}
-
-fn area_of(element: Element) -> Area {
-  box = element.get_bounding_client_rect()
-  Area { low: vec2(F32(box.left), F32(box.top)), high: vec2(F32(box.right), F32(box.bottom)) }
-}
-
 fn press(event: PointerEvent) {
   if event.button != 0 or presses.repeats_pick(event) { return }
-  if @is_smudging { smudge(event.id, place_of(event)) } else { @pointers.press(event) }
+  if @is_smudging { smudge(:pointer(event.id), place_of(event)) } else { @pointers.press(event) }
 }
 
 // The sky hears a press before the tour gives way to it. With no stroke begun, dragging draws none.
-fn smudge(pointer: Int, at: Vec2) {
+fn smudge(finger: easel.Finger, at: Vec2) {
   claim if tour.is_on {
     easel.mist == old easel.mist and easel.revision == old easel.revision
   }
 
-  if not tour.is_on { easel.press(pointer, at) }
+  if not tour.is_on { easel.press(finger, at) }
 }
 
 fn move(event: PointerEvent) {
   tour.notice_visitor()
-  if @is_smudging { easel.drag(event.id, place_of(event)) }
+  if @is_smudging { easel.drag(:pointer(event.id), place_of(event)) }
   if @pointers.move(event) is some(motion) { steer(event, motion) }
 }
 
 fn lift(event: PointerEvent) {
-  easel.lift(event.id)
+  easel.lift(:pointer(event.id))
   reach = camera.lens.size.y * uv_of(event, 0.0, fingertip).y
   if @pointers.lift(event) and not clock.is_at_start { tracing.touch(place_of(event), reach) }
 }
 
 fn cancel(event: PointerEvent) {
-  easel.lift(event.id)
+  easel.lift(:pointer(event.id))
   @pointers.cancel(event)
 }
 
@@ -104,12 +81,12 @@ fn press_key(event: KeyEvent) {
   size = camera.lens.size
   step = vec2(F32(motion.dx), F32(motion.dy)) * min(size.x, size.y) / 4 / size
   camera.follow_gesture(middle - step, middle, F32(motion.scale))
-  if @is_smudging { easel.drag(keyboard_finger, camera.lens.center) }
+  if @is_smudging { easel.drag(:keyboard, camera.lens.center) }
 }
 
 fn touch_middle() {
   if @is_smudging {
-    smudge(keyboard_finger, camera.lens.center)
+    smudge(:keyboard, camera.lens.center)
   } else if not clock.is_at_start {
     tracing.touch(camera.lens.center, camera.lens.size.y / 30)
   }
