@@ -10,7 +10,6 @@ import ./state/clock
 import ./state/scene
 import ./state/tour
 import ./state/tracing
-import ./views/commands
 import ./views/heading { Heading }
 import ./views/knot_card { KnotCard }
 import ./views/layout
@@ -61,13 +60,10 @@ view Page() {
   <main
     class="dark"
     on.mount={presses.watch()}
-    on.pointerdown={presses.begin(event)}
-    on.pointerup={presses.end(event)}
-    on.wheel={tour.give_way()}
-    on.keydown={
-      tour.give_way()
-      commands.run(event)
-    }
+    on.pointerdown={presses.pointer_down(event)}
+    on.pointerup={presses.pointer_up(event)}
+    on.keydown={presses.key_down(event)}
+    on.wheel={presses.wheel()}
   >
     <Sky/>
     <Heading/>

@@ -1,5 +1,5 @@
-// The canvas, and what touching it does. The keyboard has a finger too, in the middle of the
-// window.
+// The canvas, and the strokes, slides and touches on it that presses.stet has let begin. The
+// keyboard has a finger too, in the middle of the window.
 import browser
 import shading { Vec2, vec2 }
 import extra/gestures
@@ -8,7 +8,9 @@ import ../state/clock
 import ../state/easel
 import ../state/tour
 import ../state/tracing
-import ./presses { fingertip }
+
+// A touch may miss its mark by this many pixels.
+pub const fingertip = 24.0
 
 const middle: Vec2 = vec2(0.5, 0.5)
 
@@ -16,40 +18,30 @@ pub var canvas: HTMLCanvasElement? = none
 
 var pointers = gestures.Pointers.new()
 
-live is_smudging = clock.is_at_start and easel.tool != :slide
+pub live is_smudging = clock.is_at_start and easel.tool != :slide
 
 pub view Sky() {
+  // The empty handler makes the canvas follow a pointer that's dragged over a panel.
   <canvas
     role="application"
     tabindex="0"
     aria-label="A universe of glowing matter"
     class.smudging={@is_smudging}
     on.mount={@canvas = element}
-    on.pointerdown={press(event)}
+    on.pointerdown={}
     on.pointermove={move(event)}
     on.pointerup={lift(event)}
     on.pointercancel={cancel(event)}
     on.wheel.prevent={steer(event, gestures.wheel(event, always_zooms: true))}
-    on.keydown={press_key(event)}
+    on.keydown={steer_by_key(event)}
     on.keyup={if event.key == " " { easel.lift(:keyboard) }}
     on.blur={easel.lift(:keyboard)}
   ></canvas>
   <div class="crosshair"></div>
 }
 
-fn press(event: PointerEvent) {
-  if event.button != 0 or presses.repeats_pick(event) { return }
-  if @is_smudging { smudge(:pointer(event.id), place_of(event)) } else { @pointers.press(event) }
-}
-
-// The sky hears a press before the tour gives way to it. With no stroke begun, dragging draws none.
-fn smudge(finger: easel.Finger, at: Vec2) {
-  claim if tour.is_on {
-    easel.mist == old easel.mist and easel.revision == old easel.revision
-  }
-
-  if not tour.is_on { easel.press(finger, at) }
-}
+// Takes hold of space, to slide it, pinch it or touch a knot.
+pub fn grab(event: PointerEvent) { @pointers.press(event) }
 
 fn move(event: PointerEvent) {
   tour.notice_visitor()
@@ -73,8 +65,7 @@ fn steer(event: PointerEvent, motion: gestures.Motion) {
   camera.follow_gesture(to - uv_of(event, motion.dx, motion.dy), to, F32(motion.scale))
 }
 
-fn press_key(event: KeyEvent) {
-  if event.key == " " and not event.repeat { touch_middle() }
+fn steer_by_key(event: KeyEvent) {
   motion = gestures.key(event, 1.0, 1.0) else return
 
   // An arrow moves by about a fingertip, which is fine enough to draw with.
@@ -84,15 +75,14 @@ fn press_key(event: KeyEvent) {
   if @is_smudging { easel.drag(:keyboard, camera.lens.center) }
 }
 
-fn touch_middle() {
-  if @is_smudging {
-    smudge(:keyboard, camera.lens.center)
-  } else if not clock.is_at_start {
-    tracing.touch(camera.lens.center, camera.lens.size.y / 30)
-  }
+pub fn touch_middle() {
+  if not clock.is_at_start { tracing.touch(camera.lens.center, camera.lens.size.y / 30) }
 }
 
-fn place_of(event: PointerEvent) -> Vec2 { camera.lens.place_at(uv_of(event, event.x, event.y)) }
+// The event may be the canvas's or the page's, since both fill the window.
+pub fn place_of(event: PointerEvent) -> Vec2 {
+  camera.lens.place_at(uv_of(event, event.x, event.y))
+}
 
 // Pixels as a share of the window.
 fn uv_of(event: PointerEvent, x: F64, y: F64) -> Vec2 {

@@ -1,7 +1,8 @@
 import random
 import test_tabs { BrowserTab, css, wait }
 import ../visits {
-  brightness, census, drag, fitted_pixel_of, foresee, jump_to, look, pixel_of, tap, visit,
+  brightness, census, drag, fitted_pixel_of, foresee, jump_to, look, middle_of, pixel_of, tap,
+  visit,
 }
 
 with test_tabs
@@ -202,4 +203,25 @@ test "Slide only moves the view, and a right click with Gather leaves the mist a
   expect tab.is_disabled("Undo")
   jump_to(tab, 160)
   expect census(tab) == ["131,072", "336", "84"]
+}
+
+// The mean brightness along a line that runs 60 pixels down.
+fn column_brightness(tab: BrowserTab, x: Int, y: Int) -> Int {
+  List.filled_by(10, k => brightness(tab, x, y + 6 * k)).sum() / 10
+}
+
+test "a stroke follows a pointer that's gone onto a panel, and ends when it's let go there" {
+  set_time_limit(12m)
+  tab = visit()
+  (x, y) = middle_of(tab.bounding_box(css(".age")))
+  look(tab)
+  before = column_brightness(tab, x, 470)
+  drag(tab, (x, 400), (x, y))
+  look(tab)
+  after = column_brightness(tab, x, 470)
+  expect after > before + 20
+
+  tab.point_at(css("canvas"), F64(x), 400.0)
+  look(tab)
+  expect column_brightness(tab, x, 470) == after
 }

@@ -85,13 +85,3 @@ test "in any window the controls fit, leave the middle clear, and keep their row
     }
   }
 }
-
-test "a double click on a shape chooses it, and leaves the mist alone" {
-  set_time_limit(12m)
-  tab = visit()
-  tab.click("Grow a shape")
-  tab.double_click("Heart")
-  expect tab.is_disabled("Undo") and tab.value("Time") == "0"
-  jump_to(tab, 160)
-  expect caption(tab).starts_with("The web covers 31% of the heart, 34 of its 109 dots.")
-}

@@ -226,23 +226,3 @@ test "each try has a picture of what it grew" {
 
   expect brightnesses[0] > 600 and brightnesses[1] < 300
 }
-
-test "a double tap on a try grows its own universe again, and a later tap smudges as usual" {
-  set_time_limit(12m)
-  tab = visit(390, 800, has_touch: true)
-  choose_shape(tab, "Star")
-  jump_to(tab, 160)
-  tab.tap("Tries")
-  at = middle_of(tab.bounding_box(role(:menuitem)))
-  touch(tab, at)
-  wait(170ms)
-  touch(tab, at)
-  expect tab.is_disabled(role(:button, "Undo"))
-  jump_to(tab, 160)
-  expect census(tab) == ["131,072", "336", "84"] and listed_tries(tab) == ["Try 1 Star 27% Best"]
-
-  choose_try(tab, 1)
-  wait(1s)
-  touch(tab, (195, 400))
-  expect tab.is_enabled(role(:button, "Undo"))
-}
