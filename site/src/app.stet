@@ -10,6 +10,7 @@ import ./state/clock
 import ./state/scene
 import ./state/tour
 import ./state/tracing
+import ./state/viewport
 import ./views/heading { Heading }
 import ./views/knot_card { KnotCard }
 import ./views/layout
@@ -51,7 +52,7 @@ task animate {
     camera.pass(seconds)
     tracing.pass(seconds)
     graphics.resize_to_display(canvas)
-    camera.fit(layout.measure(canvas))
+    viewport.take_in(layout.measure(canvas))
     if scene.current() is some(shown) { painter.draw(canvas, shown) }
   }
 }

@@ -1,15 +1,8 @@
 // The knot that a visitor has touched, and where it came from.
 import shading { Vec2 }
-import ../geometry/packing { as_drawn, place_of }
 import ../history/history { Origins }
 import ../history/touch { knot_at }
 import ../history/trace { Choice, Trace }
-import ../picture/aiming { Subject }
-import ../picture/lens { Lens }
-import ../picture/screen { Screen }
-import ../rules/clusters { unlit }
-import ../rules/matter { home }
-import ../rules/space { Place }
 import ./camera
 import ./clock
 import ./cosmos
@@ -24,33 +17,6 @@ pub var strength: F32 = 0
 // The specks stay lit when the mist or gravity is changed, so that the visitor can see where they
 // go instead. But the knot and its family belong to a history that's gone.
 pub live is_outdated = @shown is some(lit) and lit.choice.revision != cosmos.revision
-
-live lit_specks: List<Int> = if @shown is some(traced) {
-  lit = traced.origins.lit
-  List.filled_by(lit.size, speck => speck).filter(speck => lit[speck] != unlit)
-} else {
-  []
-}
-
-live patch: List<Place> = @lit_specks.map(home)
-
-// At the start, the specks are within about a cell of home, and a smudge hardly moves them.
-live lit_places: List<Place> = if clock.tick > 0 and cosmos.snapshots.get(clock.tick) is some(now) {
-  @lit_specks.map(speck => place_of(now.places[speck]))
-} else {
-  @patch
-}
-
-// The lit specks and their patch, for the camera to keep in sight.
-pub live subject: Subject? = if @lit_specks.is_empty() {
-  none
-} else {
-  Subject.of_specks(@lit_places, @patch)
-}
-
-pub fn is_all_clear(screen: Screen, lens: Lens) -> Bool {
-  (@patch + @lit_places).all(place => screen.is_clear(as_drawn(place), lens))
-}
 
 // Chooses the nearest knot, or lets go of the chosen one if there's none within reach.
 pub fn touch(place: Vec2, reach: F32) {

@@ -1,10 +1,12 @@
 import shading { Vec2, vec2, vec3 }
 import test_tabs { BrowserTab, TestColor, css, wait }
 import ../geometry/cells { shortest }
-import ../geometry/packing { unpack }
+import ../geometry/packing { as_drawn, unpack }
 import ../history/knots { Knot }
 import ../history/snapshot { Snapshot }
 import ../picture/highlight
+import ../rules/clusters { unlit }
+import ../rules/matter { home }
 import ../rules/space { cell_at }
 import ../visits {
   census, color, drag, foresee, jump_to, look, named_gravity, pixel_of, tap, visit,
