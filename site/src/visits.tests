@@ -6,7 +6,7 @@ import ./history/history { History }
 import ./history/snapshot { Snapshot }
 import ./mist/mist { Mist }
 import ./mist/shapes { Shape }
-import ./physics/gravity { Strength }
+import ./physics/gravity { Gravity }
 
 pub fn visit(width: Int = 1000, height: Int = 700, has_touch: Bool = false) -> BrowserTab {
   tab = open_blank_tab()
@@ -58,9 +58,9 @@ pub fn outcome(tab: BrowserTab) -> List<Text> {
 }
 
 // Works out the opening mist's history away from the page, to learn where things should be drawn.
-pub fn foresee(ticks: Int, strength: Strength = :ours) -> (History, Snapshot) {
+pub fn foresee(ticks: Int, gravity: Gravity = :ours) -> (History, Snapshot) {
   var history = History(Mist.opening())
-  var snapshot = history.begin(Mist.opening(), strength)
+  var snapshot = history.begin(Mist.opening(), gravity)
   for _ in 0..ticks { snapshot = history.advance() }
   (history, snapshot)
 }

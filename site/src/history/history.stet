@@ -2,11 +2,12 @@
 import ../geometry/crowd { Crowd }
 import ../geometry/packing { pack }
 import ../mist/mist { Mist, Rippler }
-import ../physics/gravity { Gravity, Strength }
+import ../physics/gravity { Gravity }
+import ../physics/solver { Solver }
 import ../physics/universe { Universe }
 import ../rules/clusters { Clusters, fewest_members, loose, specks_in, unlit }
 import ../rules/groups { Groups, has_its_neighbors, is_linked }
-import ../rules/matter { home, speck_count }
+import ../rules/matter { birthplace, speck_count }
 import ../rules/neighbors { are_close }
 import ../rules/space { Place }
 import ./family { Branch, Record }
@@ -90,18 +91,18 @@ pub data Origins { tick: Int, knot: Knot, patch: Crowd, lit: List<u8>, branches:
 
 export fn History.new(mist: Mist) -> History {
   rippler = Rippler(mist.seed)
-  universe = Universe(rippler.ripples(mist.imprint), Gravity(), :ours)
+  universe = Universe(rippler.ripples(mist.imprint), Solver(), :ours)
   History { rippler, universe }
 }
 
-// Goes back to the first tick, with a mist and a strength of gravity that may have changed.
-export fn History.begin(edit self, mist: Mist, strength: Strength) -> Snapshot {
+// Goes back to the first tick, with a mist and a gravity that may have changed.
+export fn History.begin(edit self, mist: Mist, gravity: Gravity) -> Snapshot {
   claim result.places.size == speck_count
   claim @is_shown_by(result) and @records.size == 1 and @universe.tick == 0
-  claim @universe.strength == strength
+  claim @universe.gravity == gravity
 
   if mist.seed != @rippler.seed { @rippler = Rippler(mist.seed) }
-  @universe = Universe(@rippler.ripples(mist.imprint), @universe.gravity, strength)
+  @universe = Universe(@rippler.ripples(mist.imprint), @universe.solver, gravity)
   @lineage = Lineage(speck_count)
   @records.clear()
   @pasts = proof_only([])
@@ -111,7 +112,7 @@ export fn History.begin(edit self, mist: Mist, strength: Strength) -> Snapshot {
 export fn History.advance(edit self) -> Snapshot {
   claim result.places.size == speck_count
   claim @is_shown_by(result) and @adds_a_tick_to(old self)
-  claim @universe.tick == old @universe.tick + 1 and @universe.strength == old @universe.strength
+  claim @universe.tick == old @universe.tick + 1 and @universe.gravity == old @universe.gravity
   claim @ripples_match(result)
 
   @universe.advance()
@@ -168,13 +169,13 @@ export fn History.origins(self, tick: Size, cluster: Size) -> Origins {
   claim result.tick == tick and identical(result.knot, @records[tick].knots[cluster])
   claim result.knot.size == result.lit.count(tint => tint != unlit)
   claim result.patch.size == @records[tick].clusters.members()[cluster].size
-  claim identical(result.patch, Crowd(@records[tick].clusters.members()[cluster].map(home)))
+  claim identical(result.patch, Crowd(@records[tick].clusters.members()[cluster].map(birthplace)))
 
   (record, past) = (@records[tick], @records[..=tick])
   (knot, members) = (record.knots[cluster], record.clusters.members()[cluster])
   branches = family.branches_of(knot.id, past)
   lit = record.clusters.highlight(cluster, family.tints_of(members, branches, past))
-  Origins { tick, knot, patch: Crowd(members.map(home)), lit, branches }
+  Origins { tick, knot, patch: Crowd(members.map(birthplace)), lit, branches }
 }
 
 fn History.record(edit self) -> Snapshot {

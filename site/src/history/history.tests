@@ -51,7 +51,7 @@ test "under Ours, every speck of the opening mist is where it always was, at eve
 
 test "a mist that's pressed as hard as it can be still runs to today, and its knots can be traced" {
   set_time_limit(10m)
-  strength = each(Strength.ours, Strength.double)
+  gravity = each(Gravity.ours, Gravity.double)
   var pressed = Mist { seed: 4 }
   for cell in 0..speck_count {
     is_inside = cell % columns < 60 and cell / columns < 60
@@ -59,7 +59,7 @@ test "a mist that's pressed as hard as it can be still runs to today, and its kn
   }
 
   var history = History(pressed)
-  var snapshot = history.begin(pressed, strength)
+  var snapshot = history.begin(pressed, gravity)
   for _ in 0..160 { snapshot = history.advance() }
   expect snapshot.knots.any(knot => knot.size > 2000)
   expect Set.of(snapshot.knots.map(knot => knot.id)).size == snapshot.knots.size

@@ -9,7 +9,7 @@ import ../rules/space { cell_at, columns, rows }
 import ./brushes
 
 // How much denser the deepest press would be today, if it only grew in step with space.
-const press_strength = 7.0
+const press_contrast = 7.0
 
 // All of history follows from this.
 pub data Mist { seed: Int, imprint: Imprint = Imprint.blank() }
@@ -86,7 +86,7 @@ fn chance_gain(frequency: F64) -> F64 {
 }
 
 // Without its long waves, a press borrows its matter from close by, and so grows where it was made.
-fn press_gain(frequency: F64) -> F64 { press_strength * above(0.07, frequency) }
+fn press_gain(frequency: F64) -> F64 { press_contrast * above(0.07, frequency) }
 
 // Rises smoothly from 0 to 1 as the frequency passes the cutoff.
 fn above(cutoff: F64, frequency: F64) -> F64 { 1.0 / (1.0 + (cutoff / frequency).powi(2)) }

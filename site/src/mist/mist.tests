@@ -1,5 +1,5 @@
 import shading { vec2 }
-import ../physics/gravity { Gravity }
+import ../physics/solver { Solver }
 import ../physics/universe { Universe }
 import ../rules/space { cell_at }
 import ./brushes
@@ -8,10 +8,10 @@ import ./brushes
 fn density_after_stroke(depth: F32) -> F32 {
   var imprint = Imprint.blank()
   brushes.stroke(edit imprint, vec2(190, 100), vec2(310, 100), depth)
-  var universe = Universe(Rippler(1).ripples(imprint), Gravity(), :ours)
+  var universe = Universe(Rippler(1).ripples(imprint), Solver(), :ours)
   for _ in 0..80 { universe.advance() }
 
-  density = gravity.density_of(universe.matter.places)
+  density = solver.density_of(universe.matter.places)
   List.filled_by(700, k => density[cell_at(200 + k % 100, 97 + k / 100)]).sum() / 700
 }
 

@@ -1,7 +1,7 @@
 // How well today's web has followed a shape.
 import shading { Vec2, vec2 }
 import ../geometry/packing { place_of, unpack }
-import ../rules/matter { home }
+import ../rules/matter { birthplace }
 import ../rules/space { cell_at, columns, rows, units_per_cell }
 import ./shapes { Shape }
 
@@ -41,7 +41,7 @@ pub fn Dot.tail(self) -> Vec2 { @place - @drift }
 
 // A speck has the number of the cell that it began in.
 fn drift_of(specks: [Size], places: [u32]) -> Vec2 {
-  moves = specks.map(speck => home(speck).step_to(place_of(places[speck])))
+  moves = specks.map(speck => birthplace(speck).step_to(place_of(places[speck])))
   vec2(F32(moves.sum(move => Int(move.x))), F32(moves.sum(move => Int(move.y))))
     / F32(specks.size * units_per_cell)
 }

@@ -1,5 +1,5 @@
 import ../geometry/packing { pack }
-import ../rules/matter { Matter, home, speck_count }
+import ../rules/matter { Matter, birthplace, speck_count }
 import ../rules/space { Step }
 
 test "a dot is covered by one speck more than the mean, anywhere in its 9 by 9 cells" {
@@ -13,7 +13,7 @@ test "a dot is covered by one speck more than the mean, anywhere in its 9 by 9 c
     (256, 41, false),
   ] {
     var places = Matter.even().places.map(pack)
-    places[0] = pack(home(cell_at(x, y)))
+    places[0] = pack(birthplace(cell_at(x, y)))
     expect Score(:star, places).dots[0].is_covered == is_inside
   }
 }
@@ -42,7 +42,7 @@ test "a drift of under one cell has no arrow, and nor does a covered dot" {
 test "the drift is the mean move of just the 81 specks that began around the dot" {
   var places = Matter.even().places.map(pack)
   for (x, y) in [(252, 32), (260, 40), (251, 36), (256, 41)] {
-    places[cell_at(x, y)] = pack(home(cell_at(x + 81, y)))
+    places[cell_at(x, y)] = pack(birthplace(cell_at(x + 81, y)))
   }
 
   expect Score(:star, places).dots[0].drift == vec2(2, 0)

@@ -1,6 +1,6 @@
 import ../geometry/packing { pack }
 import ../physics/expansion { today }
-import ../physics/gravity { Gravity }
+import ../physics/solver { Solver }
 import ../physics/universe { Universe }
 import ../rules/imprint { Imprint }
 import ../rules/matter { Matter }
@@ -11,7 +11,7 @@ import ./score { Score }
 fn coverage_after_stroke(shape: Shape, depth: F32) -> Int {
   var imprint = Imprint.blank(), at = shape.outline()[0]
   for point in shape.outline() { at = brushes.stroke(edit imprint, at, point, depth) }
-  var universe = Universe(Rippler(2).ripples(imprint), Gravity(), :ours)
+  var universe = Universe(Rippler(2).ripples(imprint), Solver(), :ours)
   for _ in 0..today { universe.advance() }
   Score(shape, universe.matter.places.map(pack)).percent()
 }

@@ -1,18 +1,17 @@
 // The visitor's tries at growing shapes: which of them are kept, and which are the best.
-import ../physics/gravity { Strength }
+import ../physics/gravity { Gravity }
 import ./mist { Mist }
 import ./score { Score }
 import ./shapes { Shape }
 
 const most_tries = 6
 
-// `strength` is the gravity that it grew under, and `picture` has the pixels of a thumbnail of what
-// grew.
+// `picture` has the pixels of a thumbnail of what grew.
 pub data Try {
   key number: Int,
   shape: Shape,
   mist: Frozen<Mist>,
-  strength: Strength,
+  gravity: Gravity,
   score: Score,
   picture: Frozen<List<u8>>,
 }
@@ -26,15 +25,15 @@ pub type Tries { pub readonly listed: List<Try> = [], made: Size = 0 }
         and not @listed[earlier].is_of(
           @listed[later].shape,
           @listed[later].mist,
-          @listed[later].strength,
+          @listed[later].gravity,
         )
     }
   }
 
 pub fn Tries.new() -> Tries { Tries {} }
 
-pub fn Try.is_of(self, shape: Shape, mist: Mist, strength: Strength) -> Bool {
-  @shape == shape and @mist.value == mist and @strength == strength
+pub fn Try.is_of(self, shape: Shape, mist: Mist, gravity: Gravity) -> Bool {
+  @shape == shape and @mist.value == mist and @gravity == gravity
 }
 
 pub fn Try.is_best_of(self, all: [Try]) -> Bool {
@@ -56,13 +55,13 @@ pub fn Tries.note(
   edit self,
   shape: Shape,
   mist: Mist,
-  strength: Strength,
+  gravity: Gravity,
   score: Score,
   picture: List<u8>,
 ) -> Try {
-  spec is_repeat = any before in old @listed { before.is_of(shape, mist, strength) }
+  spec is_repeat = any before in old @listed { before.is_of(shape, mist, gravity) }
   spec all = old @listed + [result]
-  claim result.is_of(shape, mist, strength) and any kept in @listed { identical(kept, result) }
+  claim result.is_of(shape, mist, gravity) and any kept in @listed { identical(kept, result) }
   claim if is_repeat { identical(self, old self) }
   claim if not is_repeat {
     @made == old @made + 1
@@ -92,16 +91,14 @@ pub fn Tries.note(
     }
   }
 
-  if @listed.first_where(it => it.is_of(shape, mist, strength)) is some(repeated) {
-    return repeated
-  }
+  if @listed.first_where(it => it.is_of(shape, mist, gravity)) is some(repeated) { return repeated }
 
   @made += 1
   newest = Try {
     number: @made,
     shape,
     mist: Frozen.of(mist),
-    strength,
+    gravity,
     score,
     picture: Frozen.of(picture),
   }

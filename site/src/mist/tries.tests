@@ -31,12 +31,12 @@ test "the same mist and shape make no new try, but one cell's difference does" {
 
 test "each gravity makes a try of its own, and they compete to be the shape's best" {
   var tries = Tries()
-  rounds: List<(Strength, Int)> = [(:ours, 3), (:half, 5), (:double, 2), (:half, 5)]
+  rounds: List<(Gravity, Int)> = [(:ours, 3), (:half, 5), (:double, 2), (:half, 5)]
   numbers = rounds.map(
-    ((strength, covered)) => tries.note(
+    ((gravity, covered)) => tries.note(
       :bow,
       Mist { seed: 1 },
-      strength,
+      gravity,
       score_of(covered),
       [],
     ).number

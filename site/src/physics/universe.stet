@@ -3,38 +3,35 @@ import shading { Vec2 }
 import ../rules/matter { Matter }
 import ../rules/space { Step, units_per_cell }
 import ./expansion { Tick, first_scale, matter_share, rate, scale_at, scale_per_tick }
-import ./gravity { Gravity, Strength }
+import ./gravity { Gravity }
+import ./solver { Solver }
 
 // The momenta run half a tick ahead of the places, which is the leapfrog method.
 pub type Universe {
   pub readonly matter: Matter,
   pub readonly tick: Tick = 0,
   momenta: List<Vec2>,
+  pub readonly solver: Solver,
   pub readonly gravity: Gravity,
-  pub readonly strength: Strength,
 }
 
 // `ripples` says how much denser than the mean each node should be, where 0.1 is a tenth more. Each
 // speck is nudged the way that those ripples would pull it, and set going so that they'll grow.
-// That's Zel'dovich's approximation. It takes no account of `strength`, so that only the pull
+// That's Zel'dovich's approximation. It takes no account of `gravity`, so that only the pull
 // differs.
-pub fn Universe.new(
-  take ripples: List<F32>,
-  take gravity: Gravity,
-  strength: Strength,
-) -> Universe {
+pub fn Universe.new(take ripples: List<F32>, take solver: Solver, gravity: Gravity) -> Universe {
   var matter = Matter.even()
-  pull = gravity.pull_of(ripples)
+  pull = solver.pull_of(ripples)
   nudges = matter.places.map(place => pull.at(place))
   matter.move(nudges.map(step_of))
 
   pace = F32(inertia(scale_at(0.5)) / first_scale)
-  Universe { matter, momenta: nudges.map(nudge => nudge * pace), gravity, strength }
+  Universe { matter, momenta: nudges.map(nudge => nudge * pace), solver, gravity }
 }
 
-pub proof fn every_strength_begins_alike(ripples: List<F32>, gravity: Gravity, strength: Strength) {
-  claim if Universe.new(ripples, gravity, :ours) returns ours {
-    if Universe.new(ripples, gravity, strength) returns other {
+pub proof fn every_gravity_begins_alike(ripples: List<F32>, solver: Solver, gravity: Gravity) {
+  claim if Universe.new(ripples, solver, :ours) returns ours {
+    if Universe.new(ripples, solver, gravity) returns other {
       other.matter.places == ours.matter.places and identical(other.momenta, ours.momenta)
     }
   }
@@ -55,8 +52,8 @@ fn Universe.drift(edit self, scale: F64) {
 
 fn Universe.kick(edit self, scale: F64) {
   impulse =
-    F32(1.5 * matter_share * scale_per_tick / (scale * scale * rate(scale))) * @strength.factor
-  pull = @gravity.pull_of(gravity.density_of(@matter.places))
+    F32(1.5 * matter_share * scale_per_tick / (scale * scale * rate(scale))) * @gravity.factor
+  pull = @solver.pull_of(solver.density_of(@matter.places))
   for speck, place in @matter.places { @momenta[speck] += pull.at(place) * impulse }
 }
 

@@ -1,14 +1,14 @@
 import math { tau }
 import ../rules/space { Place, cell_at, columns, rows }
 
-fn run(take ripples: List<F32>, ticks: Int, strength: Strength = :ours) -> Universe {
-  var universe = Universe(ripples, Gravity(), strength)
+fn run(take ripples: List<F32>, ticks: Int, gravity: Gravity = :ours) -> Universe {
+  var universe = Universe(ripples, Solver(), gravity)
   for _ in 0..ticks { universe.advance() }
   universe
 }
 
 fn density_at(universe: Universe, x: Int, y: Int) -> F64 {
-  F64(gravity.density_of(universe.matter.places)[cell_at(x, y)])
+  F64(solver.density_of(universe.matter.places)[cell_at(x, y)])
 }
 
 // A lump that's a tenth denser than the rest, just inside the top left corner.
@@ -27,7 +27,7 @@ test "perfectly even matter stays where it is" {
   expect run(List.filled(columns * rows, 0), 3).matter.places == Matter.even().places
 }
 
-// This is the textbook rate, so it checks the strength of gravity against the expansion.
+// This is the textbook rate, so it checks gravity's pull against the expansion.
 test "a faint ripple grows in step with the size of young space" {
   ripples =
     List.filled_by(columns * rows, node => F32(0.01 * (tau * F64(node % 128) / 128.0).cos()))
@@ -43,8 +43,8 @@ test "under Half and Double, specks set off as under Ours, and gain half and twi
   speck = cell_at(12, 2)
   our_gain = (ours.momenta[speck] - start.momenta[speck]).x
   expect our_gain < 0
-  for (strength, ratio) in [(Strength.half, 0.5), (Strength.double, 2.0)] {
-    other = run(lump_by_the_corner(), 1, strength: strength)
+  for (gravity, ratio) in [(Gravity.half, 0.5), (Gravity.double, 2.0)] {
+    other = run(lump_by_the_corner(), 1, gravity: gravity)
     expect other.matter.places == ours.matter.places
     expect F64((other.momenta[speck] - start.momenta[speck]).x / our_gain).is_near(ratio, 1e-4)
   }

@@ -1,5 +1,5 @@
 import ../geometry/packing { as_drawn, place_of }
-import ../rules/matter { home }
+import ../rules/matter { birthplace }
 import ../visits { foresee }
 
 fn area(x: F32, y: F32, width: F32, height: F32) -> Area {
@@ -16,7 +16,7 @@ const screens: List<Screen> = [
 
 test "under Double, each of today's 212 knots is shown clear, with all of its patch" {
   set_time_limit(12m)
-  snapshot = foresee(160, strength: :double).1
+  snapshot = foresee(160, gravity: :double).1
   var members = List.filled(snapshot.knots.size, List<Int>())
   for speck, cluster in snapshot.cluster_of {
     if cluster >= 0 { members[cluster].push(speck) }
@@ -24,7 +24,8 @@ test "under Double, each of today's 212 knots is shown clear, with all of its pa
 
   expect members.size == 212
   for specks in members {
-    (places, patch) = (specks.map(speck => place_of(snapshot.places[speck])), specks.map(home))
+    (places, patch) =
+      (specks.map(speck => place_of(snapshot.places[speck])), specks.map(birthplace))
     usual = Aim { center: Crowd(patch).center, zoom: 5 }
     for screen in screens {
       lens =

@@ -34,8 +34,8 @@ pub fn Highlight.new(lit: [u8]) -> Highlight {
   }
 }
 
-// The patch has a glowing rim, and a ghost of each speck. The ghosts fade as the specks come home.
-pub fn Highlight.draw_patch(self, edit pass: RenderPass, lens: Lens, youth: F32, strength: F32) {
+// The patch has a glowing rim, and a ghost of each speck. The ghosts fade as the specks return.
+pub fn Highlight.draw_patch(self, edit pass: RenderPass, lens: Lens, youth: F32, opacity: F32) {
   patch = @patch
   pass.fill_with_alpha(:add, pixel => {
     place = lens.place_at(pixel.uv)
@@ -43,7 +43,7 @@ pub fn Highlight.draw_patch(self, edit pass: RenderPass, lens: Lens, youth: F32,
     rim = smoothstep(0.16, 0, (seen.a - 0.45).abs())
     ghost = smoothstep(0.24, 0.1, (place.map(fract) - 0.5).length()) * (1 - youth.pow(0.08))
     inside = smoothstep(0.4, 0.55, seen.a) * (0.022 + ghost * 0.42)
-    (seen.rgb() / max(seen.a, 0.01)).with_alpha((inside + rim * 0.22) * strength)
+    (seen.rgb() / max(seen.a, 0.01)).with_alpha((inside + rim * 0.22) * opacity)
   })
 }
 
@@ -52,14 +52,14 @@ pub fn Highlight.draw_members(
   edit pass: RenderPass,
   offsets: gpu.Buffer<Vec2>,
   radius: F32,
-  strength: F32,
+  opacity: F32,
 ) {
   pass.draw_quads(
     @members,
     :alpha,
     member => Quad.square(offsets.items()[member.speck], radius),
     (pixel, member) => member.color.with_alpha(
-      smoothstep(1, 0.55, (pixel.uv * 2 - 1).length()) * strength
+      smoothstep(1, 0.55, (pixel.uv * 2 - 1).length()) * opacity
     ),
   )
 }

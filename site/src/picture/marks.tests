@@ -202,13 +202,14 @@ test "the marks stand out from a lit knot's patch, by their dark edges" {
 
   // This is a knot whose specks began under several of the bow's dots.
   dots = Score(:bow, snapshot.places).dots
-  homes = dots.map(dot => cell_at(dot.place.x.to_int_clamped(), dot.place.y.to_int_clamped()))
+  specks_under =
+    dots.map(dot => cell_at(dot.place.x.to_int_clamped(), dot.place.y.to_int_clamped()))
   cluster = List
       .filled_by(snapshot.knots.size, k => k)
-      .max_by(k => homes.count(speck => snapshot.cluster_of[speck] == k))
+      .max_by(k => specks_under.count(speck => snapshot.cluster_of[speck] == k))
     else panic("no knots")
   lit = history.origins(160, cluster).lit
-  expect homes.count(speck => lit[speck] != unlit) >= 4
+  expect specks_under.count(speck => lit[speck] != unlit) >= 4
 
   tab = visit()
   choose_shape(tab, "Bow")
@@ -220,7 +221,7 @@ test "the marks stand out from a lit knot's patch, by their dark edges" {
   look(tab)
   expect tab.is_visible("Watch it form")
   for k, dot in dots {
-    if lit[homes[k]] == unlit { continue }
+    if lit[specks_under[k]] == unlit { continue }
     (x, y) = fitted_pixel_of(dot.place, 0, (1000, 700))
     expect dot_look(tab, (x, y)) == if dot.is_covered { :covered } else { :missed }
     expect List

@@ -27,7 +27,7 @@ pub data Scene {
   scored_dots: List<Dot> = [],
   is_at_start: Bool = false,
   traced: Trace?,
-  highlight_strength: F32,
+  highlight_opacity: F32,
 }
 
 // `loaded` says which revision and ticks the two buffers of places have, so that each is sent only
@@ -53,7 +53,7 @@ pub fn Painter.draw(edit self, canvas: HTMLCanvasElement, scene: Scene) {
   @place_specks(scene)
   @load_highlight(scene.traced)
   var frame = Frame.new(canvas)
-  (lens, strength) = (scene.lens, scene.highlight_strength)
+  (lens, opacity) = (scene.lens, scene.highlight_opacity)
 
   // The finest line is a little over a pixel wide, or more on a screen whose pixels are tiny.
   hairline = 1.3 * lens.size.y / F32(min(frame.height, 1100))
@@ -62,15 +62,15 @@ pub fn Painter.draw(edit self, canvas: HTMLCanvasElement, scene: Scene) {
   densities = Densities(edit frame, sharp, lens)
 
   // The rest of the universe dims behind a highlight.
-  (youth, exposure) = (exp(F32(scene.time) / -4.5), 1 - 0.5 * strength)
+  (youth, exposure) = (exp(F32(scene.time) / -4.5), 1 - 0.5 * opacity)
   frame.render_to_screen(black, (edit pass) => {
     pass.camera = lens.camera()
     pass.fill(
       pixel => glow.exposed(densities.light_at(pixel.position_2d(), lens, youth) * exposure)
     )
     if @highlight is some(lit) {
-      lit.draw_patch(edit pass, lens, youth, strength)
-      lit.draw_members(edit pass, @offsets, max(hairline, 0.24 + 0.12 * youth), strength)
+      lit.draw_patch(edit pass, lens, youth, opacity)
+      lit.draw_members(edit pass, @offsets, max(hairline, 0.24 + 0.12 * youth), opacity)
     }
 
     rings.draw(edit pass, scene.rings, lens, hairline)

@@ -27,7 +27,7 @@ fn scene_at(
   revision: Int = 0,
 ) -> Scene {
   lens = Lens { center: Vec2.zero(), size: vec2(100, 100) }
-  Scene { lens, revision, time, earlier, later, rings: [], traced: none, highlight_strength: 0 }
+  Scene { lens, revision, time, earlier, later, rings: [], traced: none, highlight_opacity: 0 }
 }
 
 fn Painter.offset_of(self, speck: Size) -> Vec2 { @offsets.read()[speck] }

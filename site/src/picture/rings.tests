@@ -1,6 +1,6 @@
 import shading { direction, vec2 }
 import test_tabs { BrowserTab, wait }
-import ../physics/gravity { Strength }
+import ../physics/gravity { Gravity }
 import ../visits { exact_color, fitted_pixel_of, foresee, jump_to, look, pixel_of, visit }
 
 fn knot_at(id: Int, x: F32, y: F32) -> Knot {
@@ -36,10 +36,10 @@ fn shows_bold_ring(tab: BrowserTab, knot: Knot, pixel_at: fn(Vec2) -> (Int, Int)
 test "the ten largest knots' rings plainly show, today under Half and early under Ours"
     with test_tabs {
   set_time_limit(12m)
-  (strength, tick) = each((Strength.half, 160), (Strength.ours, 27))
-  ranked = foresee(tick, strength: strength).1.knots.sorted_by(knot => -knot.size)
+  (gravity, tick) = each((Gravity.half, 160), (Gravity.ours, 27))
+  ranked = foresee(tick, gravity: gravity).1.knots.sorted_by(knot => -knot.size)
   tab = visit()
-  tab.click(strength.label)
+  tab.click(gravity.label)
   jump_to(tab, tick)
   look(tab)
 

@@ -9,9 +9,10 @@ pub type Matter { pub readonly places: List<Place> }
   claim @places.size == speck_count
 
 // Perfectly even matter, with a speck in the middle of each cell, in rows from the top.
-pub fn Matter.even() -> Matter { Matter { places: List.filled_by(speck_count, home) } }
+pub fn Matter.even() -> Matter { Matter { places: List.filled_by(speck_count, birthplace) } }
 
-pub fn home(speck: Int) -> Place {
+// Where a speck is before any ripple has moved it.
+pub fn birthplace(speck: Int) -> Place {
   require 0 <= speck < speck_count
 
   Place {

@@ -4,7 +4,7 @@ import ../geometry/packing { place_of }
 import ../picture/aiming { Subject, aim_at }
 import ../picture/framing { Aim, opening_size, zoom_to_fit }
 import ../rules/clusters { unlit }
-import ../rules/matter { home }
+import ../rules/matter { birthplace }
 import ../rules/space { Place }
 import ./challenge
 import ./clock
@@ -58,7 +58,7 @@ live lit_specks: List<Int> = if tracing.shown is some(traced) {
   []
 }
 
-pub live patch_places: List<Place> = @lit_specks.map(home)
+pub live patch_places: List<Place> = @lit_specks.map(birthplace)
 
 // At the start, the specks are within about a cell of their patch, and a smudge hardly moves them.
 pub live lit_places: List<Place> = if clock.tick > 0

@@ -18,8 +18,8 @@ var latest: Try? = none
 pub live outline: List<Vec2> = @shape?.outline() else []
 
 // Which of the shape's dots today's web covers.
-pub live score: Score? = if @shape is some(aim) and cosmos.todays_web is some(web) {
-  Score(aim, web.places)
+pub live score: Score? = if @shape is some(chosen) and cosmos.todays_web is some(web) {
+  Score(chosen, web.places)
 } else {
   none
 }
@@ -28,7 +28,7 @@ pub live score: Score? = if @shape is some(aim) and cosmos.todays_web is some(we
 pub live lesson: Try? = if @latest is some(last)
     and last.shape == @shape
     and last.mist.seed == easel.mist.seed
-    and last.strength == easel.strength {
+    and last.gravity == easel.gravity {
   last
 } else {
   none
@@ -44,8 +44,8 @@ pub live scored_dots: List<Dot> = if clock.is_today {
 }
 
 // Under the same gravity, a mist always scores just as it did in its try.
-tested claim if @shape is some(aim) and @score is some(now) {
-  @tries.listed.all(it => not it.is_of(aim, easel.mist, easel.strength) or it.score == now)
+tested claim if @shape is some(chosen) and @score is some(now) {
+  @tries.listed.all(it => not it.is_of(chosen, easel.mist, easel.gravity) or it.score == now)
 }
 
 pub fn choose(new_shape: Shape?) { @shape = new_shape }
@@ -53,18 +53,18 @@ pub fn choose(new_shape: Shape?) { @shape = new_shape }
 task make_try {
   run while clock.is_today and not tour.is_on and cosmos.todays_web is some(web)
 
-  (some(aim), some(now)) = (@shape, @score) else return
-  @latest = @tries.note(aim, easel.mist, easel.strength, now, thumbnail.of(web.places))
+  (some(chosen), some(now)) = (@shape, @score) else return
+  @latest = @tries.note(chosen, easel.mist, easel.gravity, now, thumbnail.of(web.places))
 }
 
 pub fn bring_back(attempt: Try) {
   claim easel.mist == attempt.mist.value and @shape == attempt.shape
-  claim easel.strength == attempt.strength
+  claim easel.gravity == attempt.gravity
   claim clock.time == 0.0 and clock.goal == 0
   claim identical(@tries, old @tries)
 
   easel.restore(attempt.mist)
-  easel.choose_gravity(attempt.strength)
+  easel.choose_gravity(attempt.gravity)
   (@shape, @latest) = (attempt.shape, attempt)
   clock.reset()
 }

@@ -42,7 +42,7 @@ pub fn reset() {
 
 // The clock waits if it catches up with the history that's been worked out.
 pub fn pass(seconds: F64) {
-  claim if cosmos.strength != easel.strength { not (@time > 0.0) }
+  claim if cosmos.gravity != easel.gravity { not (@time > 0.0) }
 
   reach = seconds * @pace.ticks_per_second
   @time = min(F64(@goal).clamp(@time - reach, @time + reach), F64(cosmos.last_tick_ready))

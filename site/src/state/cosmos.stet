@@ -3,7 +3,7 @@ import worker
 import ../history/history { History }
 import ../history/snapshot { Snapshot }
 import ../physics/expansion { today }
-import ../physics/gravity { Strength }
+import ../physics/gravity { Gravity }
 import ./clock
 import ./easel
 import ./tracing
@@ -12,16 +12,16 @@ import ./tracing
 const lead = 6
 
 // There's a snapshot for each tick so far. They're all of this revision of the mist, and grew under
-// this strength of gravity.
+// this gravity.
 pub var snapshots: List<Frozen<Snapshot>> = []
 pub var revision: Int? = none
-pub var strength = Strength.ours
+pub var gravity = Gravity.ours
 
 // The clock mustn't run through a history that grew under another gravity than the chosen one.
-pub live last_tick_ready = if @strength == easel.strength { max(@snapshots.size - 1, 0) } else { 0 }
+pub live last_tick_ready = if @gravity == easel.gravity { max(@snapshots.size - 1, 0) } else { 0 }
 
 // Only the first snapshot is the same under any gravity.
-tested claim if clock.time > 0.0 and @snapshots.size > 1 { @strength == easel.strength }
+tested claim if clock.time > 0.0 and @snapshots.size > 1 { @gravity == easel.gravity }
 
 // Until the worker takes up a changed mist, the clock can still run through the last one's history.
 pub live todays_web: Frozen<Snapshot>? = if @revision == easel.revision {
@@ -60,7 +60,7 @@ task work_out_history {
 
 // The mist or gravity may change again while the worker is busy, so they're noted first.
 fn begin(edit history: worker.Kept<History>) {
-  (mist, new_strength, new_revision) = (easel.mist, easel.strength, easel.revision)
-  first = await history.run((edit it) => it.begin(mist, new_strength))
-  (@snapshots, @strength, @revision) = ([Frozen.of(first)], new_strength, new_revision)
+  (mist, new_gravity, new_revision) = (easel.mist, easel.gravity, easel.revision)
+  first = await history.run((edit it) => it.begin(mist, new_gravity))
+  (@snapshots, @gravity, @revision) = ([Frozen.of(first)], new_gravity, new_revision)
 }

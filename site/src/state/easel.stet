@@ -3,7 +3,7 @@ import shading { Vec2 }
 import extra/undo
 import ../mist/brushes
 import ../mist/mist { Mist }
-import ../physics/gravity { Strength }
+import ../physics/gravity { Gravity }
 import ./clock
 
 const thumb_radius: F32 = 70
@@ -16,7 +16,7 @@ pub type Finger = pointer(id: Int) | keyboard | tour
 
 pub var tool = Tool.gather
 pub var mist = Mist.opening()
-pub var strength = Strength.ours
+pub var gravity = Gravity.ours
 
 // This goes up whenever the mist or gravity changes, so that their history is worked out again.
 pub var revision = 0
@@ -33,14 +33,14 @@ live depth: F32 = if @tool == :spread { -1 } else { 1 }
 pub fn choose(new_tool: Tool) { @tool = new_tool }
 
 // A universe has one gravity all through its history, so a new one begins at the start.
-pub fn choose_gravity(new_strength: Strength) {
-  claim @strength == new_strength
-  claim (@revision == old @revision) == (old @strength == new_strength)
-  claim if old @strength != new_strength { clock.time == 0.0 and clock.goal == 0 }
+pub fn choose_gravity(new_gravity: Gravity) {
+  claim @gravity == new_gravity
+  claim (@revision == old @revision) == (old @gravity == new_gravity)
+  claim if old @gravity != new_gravity { clock.time == 0.0 and clock.goal == 0 }
   claim @mist == old @mist and identical(@earlier_mists, old @earlier_mists)
 
-  if new_strength == @strength { return }
-  @strength = new_strength
+  if new_gravity == @gravity { return }
+  @gravity = new_gravity
   @revision += 1
   clock.reset()
 }
@@ -71,7 +71,7 @@ pub fn lift(finger: Finger) { _ = @strokes.swap_remove(finger) }
 
 // Wipes away every mark, and gives chance another throw.
 pub fn start_afresh() {
-  claim @strength == old @strength
+  claim @gravity == old @gravity
 
   begin_change()
   @mist = Mist { seed: Random.below(1_000_000) }
@@ -79,7 +79,7 @@ pub fn start_afresh() {
 
 // This ends any strokes, since the rest of them would belong to no step.
 pub fn undo_change() {
-  claim @strength == old @strength
+  claim @gravity == old @gravity
 
   @strokes.clear()
   if @earlier_mists.undo(edit @mist) { @revision += 1 }

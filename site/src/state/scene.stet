@@ -26,7 +26,7 @@ pub fn current() -> Scene? {
     scored_dots: challenge.scored_dots,
     is_at_start: clock.is_at_start,
     traced: tracing.shown,
-    highlight_strength: tracing.strength,
+    highlight_opacity: tracing.opacity,
   }
 }
 

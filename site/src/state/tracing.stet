@@ -12,7 +12,7 @@ pub var wanted: Choice? = none
 pub var shown: Trace? = none
 
 // This rises from 0 to 1 as the highlight fades in.
-pub var strength: F32 = 0
+pub var opacity: F32 = 0
 
 // The specks stay lit when the mist or gravity is changed, so that the visitor can see where they
 // go instead. But the knot and its family belong to a history that's gone.
@@ -48,7 +48,7 @@ fn choose(cluster: Size) {
 
 pub fn let_go() {
   if @shown is not none { camera.go_home() }
-  (@wanted, @shown, @strength) = (none, none, 0)
+  (@wanted, @shown, @opacity) = (none, none, 0)
 }
 
 // An answer is dropped if the visitor has moved on while the worker was busy.
@@ -62,5 +62,5 @@ pub fn answer(choice: Choice, take origins: Origins) {
 }
 
 pub fn pass(seconds: F64) {
-  if @shown is not none { @strength = min(@strength + F32(seconds) * 2, 1) }
+  if @shown is not none { @opacity = min(@opacity + F32(seconds) * 2, 1) }
 }

@@ -6,7 +6,7 @@ import ../history/knots { Knot }
 import ../history/snapshot { Snapshot }
 import ../picture/highlight
 import ../rules/clusters { unlit }
-import ../rules/matter { home }
+import ../rules/matter { birthplace }
 import ../rules/space { cell_at }
 import ../visits {
   census, color, drag, foresee, jump_to, look, named_gravity, pixel_of, tap, visit,
@@ -59,11 +59,11 @@ test "touching a knot lights its specks and the patch that they came from, and n
 
 // A ghost marks where each member began. They're checked where no other light is in the way.
 fn expect_ghosts(tab: BrowserTab, origins: Origins, snapshot: Snapshot, specks: [Size]) {
-  is_clear = deserted_homes(snapshot)
+  is_clear = deserted_birthplaces(snapshot)
   in_the_clear = specks.filter(speck => is_clear[speck])
   expect 5 < in_the_clear.count(speck => origins.lit[speck] == unlit) < in_the_clear.size - 5
   for speck in in_the_clear {
-    seen = color_near(tab, origins, as_drawn(home(speck)), origins.tick)
+    seen = color_near(tab, origins, as_drawn(birthplace(speck)), origins.tick)
     if origins.lit[speck] == unlit {
       expect seen.r + seen.g < 150
     } else {
@@ -83,12 +83,12 @@ fn expect_lit_mist(tab: BrowserTab, origins: Origins, specks: [Size]) {
 }
 
 // For each speck, whether no speck is now within three quarters of a cell of where it began.
-fn deserted_homes(snapshot: Snapshot) -> List<Bool> {
+fn deserted_birthplaces(snapshot: Snapshot) -> List<Bool> {
   var is_deserted = List.filled(snapshot.places.size, true)
   for place in snapshot.places.map(unpack) {
     for k in 0..9 {
       speck = cell_at(place.x.to_int_clamped() + k % 3 - 1, place.y.to_int_clamped() + k / 3 - 1)
-      if shortest(place - as_drawn(home(speck))).max_abs_component() <= 0.75 {
+      if shortest(place - as_drawn(birthplace(speck))).max_abs_component() <= 0.75 {
         is_deserted[speck] = false
       }
     }
@@ -129,7 +129,7 @@ test "a patch that lies across an edge is drawn whole" {
 
   // These are the specks that began just inside the top edge and the bottom one, if their ghosts
   // would be in the clear.
-  is_clear = deserted_homes(snapshot)
+  is_clear = deserted_birthplaces(snapshot)
   sides = [0, 248].map(
     row => List
       .filled_by(8 * 512, k => cell_at(k % 512, row + k / 512))
@@ -146,8 +146,9 @@ test "a patch that lies across an edge is drawn whole" {
   look(tab)
 
   for side in sides {
-    nearby =
-      side.filter(speck => shortest(as_drawn(home(speck)) - origins.patch.center).length() < 12)
+    nearby = side.filter(
+      speck => shortest(as_drawn(birthplace(speck)) - origins.patch.center).length() < 12
+    )
     expect_ghosts(tab, origins, snapshot, nearby)
   }
 }
@@ -210,7 +211,7 @@ test "a change of gravity leaves the same specks lit, and takes away the card's 
 
   // They're lit wherever Double has taken them. Where two tints overlap, their colors blend.
   look(tab)
-  places = foresee(160, strength: :double).1.places.map(unpack)
+  places = foresee(160, gravity: :double).1.places.map(unpack)
   members = List.filled_by(places.size, speck => speck).filter(speck => isena.lit[speck] != unlit)
   unblended = members.filter(
     a => members.all(

@@ -3,8 +3,8 @@ import icons { Icon }
 import ../history/history { Origins }
 import ../state/clock
 import ../state/tracing
+import ./ages { age_at }
 import ./rivers { Rivers }
-import ./timeline { age_at }
 
 const name_starts: List<Text> = [
   "Al", "Bel", "Cor", "Del", "Er", "Fen", "Hal", "Is", "Kal", "Lum", "Mir", "Nev", "Or", "Pell",
@@ -59,7 +59,8 @@ pub view KnotCard(origins: Origins) {
   </aside>
 }
 
-// The lists' lengths have no common factor, so the names only repeat after 714 knots.
+// The lists' lengths have no common factor, so they make 714 names. But an id goes to every knot
+// that has ever formed, so even a sky of 212 can have two whose ids are 714 apart, with one name.
 fn name_of(id: Int) -> Text {
   name_starts[id % name_starts.size]
     + name_middles[id % name_middles.size]

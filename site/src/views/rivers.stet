@@ -3,7 +3,7 @@
 import shading { mix, smoothstep }
 import ../history/family { Branch }
 import ../picture/highlight
-import ./timeline { age_at }
+import ./ages { age_at }
 
 const chart_width: F32 = 280
 const widest_lane: F32 = 24

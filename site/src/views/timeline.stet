@@ -1,9 +1,10 @@
 // The clock's controls.
 import icons { Icon }
-import ../physics/expansion { first_scale, scale_at, today, years_at }
+import ../physics/expansion { first_scale, scale_at, today }
 import ../state/camera
 import ../state/clock
 import ../state/easel
+import ./ages { age_at }
 
 pub view Timeline() {
   // The thumb stays where it was dropped while history catches up with it.
@@ -47,7 +48,7 @@ pub view Timeline() {
       <b>{age_at(clock.tick)}</b>
       <small>"space stretched {(scale_at(F64(clock.tick)) / first_scale).to_fixed(0)}×"</small>
     </p>
-    if easel.strength != :ours { <span class="badge">"{easel.strength.label} gravity"</span> }
+    if easel.gravity != :ours { <span class="badge">"{easel.gravity.label} gravity"</span> }
     <button
       class="ghost icon"
       aria-label="See all of space"
@@ -58,13 +59,4 @@ pub view Timeline() {
       <Icon name={icons.scan}/>
     </button>
   </div>
-}
-
-pub fn age_at(tick: Int) -> Text {
-  years = years_at(F64(tick))
-  if years < 1e9 {
-    "{(years / 1e6).to_fixed(0)} million years"
-  } else {
-    "{(years / 1e9).to_fixed(1)} billion years"
-  }
 }

@@ -2,7 +2,7 @@
 import icons { Icon }
 import widgets/menus
 import ../mist/shapes { Shape }
-import ../physics/gravity { Strength }
+import ../physics/gravity { Gravity }
 import ../state/challenge
 import ../state/easel { Tool }
 
@@ -41,9 +41,9 @@ view GravityChoice() {
   <div class="gravity" role="group" aria-label="Gravity">
     <span aria-hidden="true">"Gravity"</span>
     <div class="segmented">
-      for strength in Strength.all {
-        <button aria-pressed={easel.strength == strength} on.click={easel.choose_gravity(strength)}>
-          {strength.label}
+      for gravity in Gravity.all {
+        <button aria-pressed={easel.gravity == gravity} on.click={easel.choose_gravity(gravity)}>
+          {gravity.label}
         </button>
       }
     </div>

@@ -25,7 +25,7 @@ pub view TryList() {
         <span class="which">
           <small>"Try {attempt.number}"</small>
           " {attempt.shape.label}"
-          if attempt.strength != :ours { <small>" {attempt.strength.label} gravity"</small> }
+          if attempt.gravity != :ours { <small>" {attempt.gravity.label} gravity"</small> }
         </span>
         <span class="how-well">
           " {attempt.score.percent()}%"
