@@ -30,7 +30,7 @@ pub view KnotCard(origins: Origins) {
       >
         <Icon name={if @is_unfolded { icons.chevron_up } else { icons.chevron_down }}/>
       </button>
-      <button class="ghost icon small" aria-label="Let go" on.click={tracing.let_go()}>
+      <button class="let-go ghost icon small" aria-label="Let go" on.click={tracing.let_go()}>
         <Icon name={icons.x}/>
       </button>
     </header>
@@ -46,11 +46,11 @@ pub view KnotCard(origins: Origins) {
     </div>
     if not tracing.is_outdated {
       if clock.goal < origins.tick {
-        <button on.click={clock.head_for(origins.tick, :tracing)}>
+        <button class="replay" on.click={clock.head_for(origins.tick, :tracing)}>
           <Icon name={icons.fast_forward}/>"Watch it form"
         </button>
       } else {
-        <button on.click={clock.head_for(0, :tracing)}>
+        <button class="replay" on.click={clock.head_for(0, :tracing)}>
           <Icon name={icons.rewind}/>"Trace it back"
         </button>
       }
