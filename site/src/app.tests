@@ -1,7 +1,9 @@
 // Tests of the page as a whole. Those of a single feature are beside it, in state/ and views/.
 import shading { Vec2, direction }
 import test_tabs { BrowserTab, css, open_tab, wait }
-import ./visits { brightness, census, color, foresee, jump_to, look, pixel_of, tap, visit }
+import ./testing/forecasts { foresee, pixel_of }
+import ./testing/readings { brightness, census, color, look }
+import ./testing/visits { jump_to, tap, visit }
 
 with test_tabs
 

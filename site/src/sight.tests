@@ -5,7 +5,8 @@ import shading { direction, vec2 }
 import test_tabs { BoundingBox, BrowserTab, css, role, wait }
 import ./mist/shapes { Shape }
 import ./picture/highlight
-import ./visits { choose_shape, exact_color, jump_to, look, tap, touch, try_at, visit }
+import ./testing/readings { exact_color, look }
+import ./testing/visits { choose_shape, jump_to, tap, touch, try_at, visit }
 
 with test_tabs
 

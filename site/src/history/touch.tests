@@ -2,7 +2,7 @@ import shading { direction, vec2 }
 import ../geometry/packing { pack }
 import ../rules/clusters { unlit }
 import ../rules/space { units_per_cell }
-import ../visits { foresee }
+import ../testing/forecasts { foresee }
 import ./knots { Knot }
 
 // Each knot is given as the cells that its specks are in. There's also a loose speck at (93, 100).

@@ -1,6 +1,6 @@
 import ../geometry/packing { as_drawn, place_of }
 import ../rules/matter { birthplace }
-import ../visits { foresee }
+import ../testing/forecasts { foresee }
 
 fn area(x: F32, y: F32, width: F32, height: F32) -> Area {
   Area { low: vec2(x, y), high: vec2(x + width, y + height) }

@@ -1,4 +1,4 @@
-import test_tabs { BrowserTab, TestColor, css, wait }
+import test_tabs { BrowserTab, TestColor, wait }
 import ../history/history { History }
 import ../mist/brushes
 import ../mist/mist { Mist }
@@ -6,9 +6,10 @@ import ../mist/score { Score }
 import ../mist/shapes { Shape }
 import ../rules/clusters { unlit }
 import ../rules/space { cell_at }
-import ../visits {
-  caption, choose_shape, choose_try, dot_look, dot_looks, drag, draw_along, exact_color,
-  fitted_pixel_of, foresee, jump_to, listed_tries, look, pixel_of, tap, try_at, visit,
+import ../testing/forecasts { fitted_pixel_of, foresee, pixel_of }
+import ../testing/readings { DotLook, caption, dot_look, dot_looks, exact_color, look }
+import ../testing/visits {
+  choose_shape, choose_try, drag, draw_along, jump_to, listed_tries, tap, try_at, visit,
 }
 
 with test_tabs
@@ -32,11 +33,11 @@ fn shows_arrow(tab: BrowserTab, head: Vec2, tail: Vec2) -> Bool {
     and not has_white_at(tab, tail + back * 2)
 }
 
-fn count_of(tab: BrowserTab, shape: Shape, kind: visits.DotLook) -> Int {
+fn count_of(tab: BrowserTab, shape: Shape, kind: DotLook) -> Int {
   dot_looks(tab, shape, 0).count(seen => seen == kind)
 }
 
-test "the opening mist's arrows are those that were worked out for the ticket" {
+test "the opening mist's arrows lead to the bow's right tip and the star's top, from upstream" {
   set_time_limit(12m)
   places = foresee(160).1.places
   (bow, star) = (Score(:bow, places).dots, Score(:star, places).dots)

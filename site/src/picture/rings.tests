@@ -1,7 +1,9 @@
 import shading { direction, vec2 }
 import test_tabs { BrowserTab, wait }
 import ../physics/gravity { Gravity }
-import ../visits { exact_color, fitted_pixel_of, foresee, jump_to, look, pixel_of, visit }
+import ../testing/forecasts { fitted_pixel_of, foresee, pixel_of }
+import ../testing/readings { exact_color, look }
+import ../testing/visits { jump_to, visit }
 
 fn knot_at(id: Int, x: F32, y: F32) -> Knot {
   Knot { id, size: 100, center: vec2(x, y), has_just_merged: false }

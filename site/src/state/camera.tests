@@ -2,9 +2,9 @@ import random
 import shading { vec2 }
 import test_tabs { BrowserTab, css, wait }
 import ../physics/expansion { today }
-import ../visits {
-  brightness, color, drag, fitted_pixel_of, foresee, isena, jump_to, look, pixel_of, tap, visit,
-}
+import ../testing/forecasts { fitted_pixel_of, foresee, isena, pixel_of }
+import ../testing/readings { brightness, color, look }
+import ../testing/visits { drag, jump_to, tap, visit }
 
 with test_tabs
 

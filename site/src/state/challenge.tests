@@ -2,10 +2,9 @@ import shading { floor, vec2 }
 import test_tabs { css, wait }
 import ../geometry/packing { unpack }
 import ../physics/expansion { today }
-import ../visits {
-  DotLook, choose_shape, color, dot_look, dot_looks, draw_along, exact_color, fitted_pixel_of,
-  foresee, jump_to, look, pixel_of, visit,
-}
+import ../testing/forecasts { fitted_pixel_of, foresee, pixel_of }
+import ../testing/readings { DotLook, color, dot_look, dot_looks, exact_color, look }
+import ../testing/visits { choose_shape, draw_along, jump_to, visit }
 
 with test_tabs
 

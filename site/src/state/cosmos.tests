@@ -1,6 +1,8 @@
 // The visitor doesn't wait for the worker. These tests act while it's in the middle of a job.
 import test_tabs { BrowserTab, css, wait }
-import ../visits { census, foresee, jump_to, pixel_of, tap, visit }
+import ../testing/forecasts { foresee, pixel_of }
+import ../testing/readings { census }
+import ../testing/visits { jump_to, tap, visit }
 
 with test_tabs
 

@@ -1,5 +1,6 @@
 import test_tabs { BrowserTab, becomes_true, css, wait }
-import ../visits { census, chosen_gravity, drag, jump_to, named_gravity, outcome, tap, visit }
+import ../testing/readings { census, chosen_gravity, named_gravity }
+import ../testing/visits { drag, jump_to, outcome, tap, visit }
 
 with test_tabs
 

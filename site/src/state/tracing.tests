@@ -8,9 +8,9 @@ import ../picture/highlight
 import ../rules/clusters { unlit }
 import ../rules/matter { birthplace }
 import ../rules/space { cell_at }
-import ../visits {
-  census, color, drag, foresee, jump_to, look, named_gravity, pixel_of, tap, visit,
-}
+import ../testing/forecasts { foresee, pixel_of }
+import ../testing/readings { census, color, look, named_gravity }
+import ../testing/visits { drag, jump_to, tap, visit }
 
 with test_tabs
 

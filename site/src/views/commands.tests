@@ -1,5 +1,7 @@
 import test_tabs { css, wait }
-import ../visits { census, drag, foresee, jump_to, visit }
+import ../testing/forecasts { foresee }
+import ../testing/readings { census }
+import ../testing/visits { drag, jump_to, visit }
 
 with test_tabs
 

@@ -1,5 +1,6 @@
 import test_tabs
-import ../visits { choose_shape, drag, jump_to, listed_tries, try_at, visit }
+import ../testing/readings
+import ../testing/visits { choose_shape, drag, jump_to, listed_tries, try_at, visit }
 
 with test_tabs
 
@@ -15,7 +16,7 @@ test "each caption lasts from its first tick to its last" {
   ] {
     for tick in [first, last] {
       jump_to(tab, tick)
-      expect visits.caption(tab).starts_with(opening)
+      expect readings.caption(tab).starts_with(opening)
     }
   }
 }
@@ -25,13 +26,13 @@ test "once None is chosen, the caption has no advice or score, and no try is mad
   tab = visit()
   try_at(tab, "Heart")
   choose_shape(tab, "None")
-  expect visits.caption(tab)
+  expect readings.caption(tab)
     == "The young universe is an almost even mist. Smudge it, then start the clock."
 
   drag(tab, (150, 200), (850, 220))
   expect tab.is_enabled("Undo")
   jump_to(tab, 160)
-  expect visits.caption(tab)
+  expect readings.caption(tab)
     == "This is today's cosmic web. Touch a knot to see where it came from."
   expect listed_tries(tab) == ["Try 1 Heart 31% Best"]
 }

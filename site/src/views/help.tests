@@ -1,5 +1,5 @@
 import test_tabs { css, wait }
-import ../visits { jump_to, visit }
+import ../testing/visits { jump_to, visit }
 
 with test_tabs
 

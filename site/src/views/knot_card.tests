@@ -1,5 +1,6 @@
 import test_tabs { css, wait }
-import ../visits { foresee, jump_to, pixel_of, tap, visit }
+import ../testing/forecasts { foresee, pixel_of }
+import ../testing/visits { jump_to, tap, visit }
 
 with test_tabs
 

@@ -1,9 +1,9 @@
 // Tests of stray presses.
 import test_tabs { BoundingBox, BrowserTab, becomes_true, css, role, wait }
 import ../mist/shapes { Shape }
-import ../visits {
-  Press, caption, census, choose_shape, choose_try, jump_to, listed_tries, middle_of, named_gravity,
-  press, tap, touch, try_at, visit,
+import ../testing/readings { caption, census, middle_of, named_gravity }
+import ../testing/visits {
+  Press, choose_shape, choose_try, jump_to, listed_tries, press, tap, touch, try_at, visit,
 }
 
 with test_tabs

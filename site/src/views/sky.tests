@@ -1,9 +1,8 @@
 import random
 import test_tabs { BrowserTab, css, wait }
-import ../visits {
-  brightness, census, drag, fitted_pixel_of, foresee, jump_to, look, middle_of, pixel_of, tap,
-  visit,
-}
+import ../testing/forecasts { fitted_pixel_of, foresee, pixel_of }
+import ../testing/readings { brightness, census, look, middle_of }
+import ../testing/visits { drag, jump_to, tap, visit }
 
 with test_tabs
 

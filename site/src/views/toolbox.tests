@@ -1,7 +1,6 @@
 import test_tabs { BrowserTab, TestColor, css, wait }
-import ../visits {
-  caption, census, chosen_gravity, exact_color, jump_to, look, named_gravity, tab_to, visit,
-}
+import ../testing/readings { census, chosen_gravity, exact_color, look, named_gravity }
+import ../testing/visits { jump_to, tab_to, visit }
 
 with test_tabs
 

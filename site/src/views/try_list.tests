@@ -1,9 +1,10 @@
 import shading { Vec2, vec2 }
-import test_tabs { BoundingBox, BrowserTab, becomes_true, css, role, wait }
+import test_tabs { BoundingBox, becomes_true, css, role, wait }
 import ../mist/shapes { Shape }
-import ../visits {
-  caption, census, choose_shape, choose_try, chosen_gravity, drag, draw_along, fitted_pixel_of,
-  isena, jump_to, listed_tries, middle_of, outcome, tab_to, touch, try_at, visit,
+import ../testing/forecasts { fitted_pixel_of, isena }
+import ../testing/readings { caption, census, chosen_gravity }
+import ../testing/visits {
+  choose_shape, choose_try, drag, draw_along, jump_to, listed_tries, outcome, tab_to, try_at, visit,
 }
 
 with test_tabs
