@@ -2,7 +2,7 @@
 import shading { Vec2, direction }
 import test_tabs { BrowserTab, css, open_tab, wait }
 import ./testing/forecasts { foresee, pixel_of }
-import ./testing/readings { brightness, census, color, look }
+import ./testing/readings { brightness, brightness_of, census, color, look }
 import ./testing/visits { jump_to, tap, visit }
 
 with test_tabs
@@ -12,13 +12,13 @@ test "an even mist grows into dark voids, blue strands and golden knots" {
   tab = visit()
   look(tab)
   points = List.filled_by(300, k => (200 + 2 * k, 350))
-  expect points.all(((x, y)) => 90 < brightness(tab, x, y) < 520)
+  expect points.all(at => 90 < brightness(tab, at) < 520)
 
   tab.click("Start the clock")
   wait(42s)
   look(tab)
-  colors = points.map(((x, y)) => color(tab, x, y))
-  expect colors.count(seen => seen.r + seen.g + seen.b < 90) > 100
+  colors = points.map(at => color(tab, at))
+  expect colors.count(seen => brightness_of(seen) < 90) > 100
   expect colors.any(seen => seen.b > 120 and seen.b > seen.r + 40)
   expect colors.any(seen => seen.r > 220 and seen.r > seen.b + 30)
   expect tab.browser_messages() == []
@@ -85,20 +85,19 @@ test "the picture comes back after the GPU is lost" {
   set_time_limit(12m)
   tab = visit()
   look(tab)
-  before = color(tab, 400, 300)
+  before = color(tab, (400, 300))
   tab.lose_gpu()
   wait(10s)
   look(tab)
-  expect color(tab, 400, 300) == before and brightness(tab, 400, 300) > 90
+  expect color(tab, (400, 300)) == before and brightness(tab, (400, 300)) > 90
 }
 
 // Whether a thin circle stands out in red from what's beside it, in most of twelve directions.
 fn shows_circle(tab: BrowserTab, center: Vec2, radius: F32, tick: Int) -> Bool {
   List.filled_by(12, k => direction(F32(k) * 0.52)).count(outward => {
-    reds = [-1.2, -0.25, 0.0, 0.25, 1.2].map(off => {
-      (x, y) = pixel_of(center + outward * (radius + F32(off)), tick)
-      color(tab, x, y).r
-    })
+    reds = [-1.2, -0.25, 0.0, 0.25, 1.2].map(
+      off => color(tab, pixel_of(center + outward * (radius + F32(off)), tick)).r
+    )
 
     max(reds[1], max(reds[2], reds[3])) > max(reds[0], reds[4]) + 20
   }) >= 8
@@ -117,12 +116,10 @@ test "knots are counted and ringed where they are, and a merger sends out a ripp
   jump_to(tab, tick)
   look(tab)
   expect snapshot.knots.size > 100 and snapshot.mergers_so_far > 10
-  expect tab.texts(css(".census dd"))
-    == ["131,072", "{snapshot.knots.size}", "{snapshot.mergers_so_far}"]
+  expect census(tab) == ["131,072", "{snapshot.knots.size}", "{snapshot.mergers_so_far}"]
 
   largest = snapshot.knots.max_by(knot => knot.size) else panic("no knots")
-  (x, y) = pixel_of(largest.center, tick)
-  expect brightness(tab, x, y) > 600
+  expect brightness(tab, pixel_of(largest.center, tick)) > 600
   expect shows_circle(tab, largest.center, 1.5 + F32(largest.size).sqrt() * 0.2, tick)
 
   // Two ticks on, a ripple is 1.94 times as wide as the knot's ring.
@@ -138,27 +135,27 @@ test "specks sparkle in the mist, which carries on more dimly past its edge" {
   set_time_limit(12m)
   tab = visit()
   look(tab)
-  row = List.filled_by(200, k => brightness(tab, 130 + k, 200))
+  row = List.filled_by(200, k => brightness(tab, (130 + k, 200)))
   expect List.filled_by(198, k => row[k + 1] - max(row[k], row[k + 2])).count(glint => glint > 8)
     >= 5
 
   // The top edge is at 155 pixels.
-  along = [150, 160].map(y => List.filled_by(30, k => brightness(tab, 200 + 20 * k, y)).sum())
+  along = [150, 160].map(y => List.filled_by(30, k => brightness(tab, (200 + 20 * k, y))).sum())
   expect along[1] * 4 / 10 < along[0] < along[1] * 8 / 10
 
   // There is no dark seam where the copies meet.
-  expect List.filled_by(150, k => brightness(tab, 125 + 5 * k, 155)).all(seen => seen > 125)
+  expect List.filled_by(150, k => brightness(tab, (125 + 5 * k, 155))).all(seen => seen > 125)
 }
 
 test "a thumb presses ripples around where it lands" {
   set_time_limit(12m)
   tab = visit()
   look(tab)
-  before = List.filled_by(40, k => brightness(tab, 160 + 3 * k, 300))
+  before = List.filled_by(40, k => brightness(tab, (160 + 3 * k, 300)))
   tab.click("Thumb")
   tap(tab, (220, 300))
   look(tab)
-  changes = List.filled_by(40, k => brightness(tab, 160 + 3 * k, 300) - before[k])
+  changes = List.filled_by(40, k => brightness(tab, (160 + 3 * k, 300)) - before[k])
   for side in [changes[..14], changes[26..]] {
     expect side.any(change => change > 20) and side.any(change => change < -20)
   }
@@ -189,18 +186,8 @@ test "touching a knot stops the clock and tints it, and touching a void lets it 
 
 fn has_mint_near_middle(tab: BrowserTab) -> Bool {
   List
-    .filled_by(100, k => color(tab, 485 + k % 10 * 3, 335 + k / 10 * 3))
+    .filled_by(100, k => color(tab, (485 + k % 10 * 3, 335 + k / 10 * 3)))
     .any(seen => seen.g > seen.r + 60 and seen.g > seen.b)
-}
-
-test "the controls fit a phone" {
-  set_time_limit(12m)
-  tab = visit(390, 800)
-  for box in tab.bounding_boxes(css("button, input")) {
-    expect box.x >= 0.0 and box.x + box.width <= 390.0 and box.y + box.height <= 800.0
-  }
-
-  expect not tab.overflows_horizontally(css(".age"))
 }
 
 test "matter moves smoothly between ticks" {
@@ -216,7 +203,7 @@ test "matter moves smoothly between ticks" {
   tab.set_gpu_drawing(true)
   rows = List.filled_by(3, _ => {
     wait(125ms)
-    List.filled_by(100, k => brightness(tab, 455 + k % 10 * 10, 305 + k / 10 * 10))
+    List.filled_by(100, k => brightness(tab, (455 + k % 10 * 10, 305 + k / 10 * 10)))
   })
 
   // The two halves of a tick change the picture about equally.
@@ -231,8 +218,7 @@ fn middle_against_neighbors(tab: BrowserTab, width: Int, height: Int, is_column:
     off => List
       .filled_by(40, k => {
         (x, y) = if is_column { (off, 2 * k - 39) } else { (2 * k - 39, off) }
-        seen = tab.color_at(css("canvas"), F64(width / 2 + x) + 0.5, F64(height / 2 + y) + 0.5)
-        seen.r + seen.g + seen.b
+        brightness(tab, (width / 2 + x, height / 2 + y))
       })
       .sum()
   )

@@ -5,7 +5,9 @@ import shading { direction, vec2 }
 import test_tabs { BoundingBox, BrowserTab, css, role, wait }
 import ./mist/shapes { Shape }
 import ./picture/highlight
-import ./testing/readings { exact_color, look }
+import ./testing/readings {
+  color, controls, expect_controls_in_window, is_inside, look, specks_on_card,
+}
 import ./testing/visits { choose_shape, jump_to, tap, touch, try_at, visit }
 
 with test_tabs
@@ -21,13 +23,6 @@ fn expect_clear(tab: BrowserTab, points: [(Int, Int)], margin: Int = 0) {
   expect not points.is_empty() and hidden == []
 }
 
-fn is_inside(box: BoundingBox, outer: BoundingBox) -> Bool {
-  outer.x <= box.x
-    and box.x + box.width <= outer.x + outer.width
-    and outer.y <= box.y
-    and box.y + box.height <= outer.y + outer.height
-}
-
 // The points of a grid where the canvas has a lit speck, whether or not a control is in front.
 fn lit_points(tab: BrowserTab, step: Int) -> List<(Int, Int)> {
   look(tab)
@@ -35,7 +30,7 @@ fn lit_points(tab: BrowserTab, step: Int) -> List<(Int, Int)> {
   var points = List<(Int, Int)>()
   for y in 1..sky.height.to_int_clamped() by step {
     for x in 1..sky.width.to_int_clamped() by step {
-      seen = exact_color(tab, (x, y))
+      seen = color(tab, (x, y))
       is_lit = List
         .filled_by(7, k => Int(highlight.hex_of(u8(k + 1))))
         .any(
@@ -49,10 +44,6 @@ fn lit_points(tab: BrowserTab, step: Int) -> List<(Int, Int)> {
   }
 
   points
-}
-
-fn specks_on_card(tab: BrowserTab) -> Int? {
-  tab.texts(css(".knot p"))[0].cut(' ').0.replace(",", "").to_int()
 }
 
 test "a knot that has drifted far from its patch stays in sight when it's touched" {
@@ -97,13 +88,13 @@ test "on a small phone, a knot is in sight, and its patch is large enough to cha
   wait(3s)
   expect tab.texts(css(".knot h2")) == ["Isena"]
   expect_clear(tab, lit_points(tab, 7))
-  expect_controls_in_sight(tab)
+  expect_controls_in_sight(tab, (width, height))
 
   tab.tap("Trace it back")
   wait(13s)
   patch = lit_points(tab, 5)
   expect_clear(tab, patch)
-  expect_controls_in_sight(tab)
+  expect_controls_in_sight(tab, (width, height))
   (xs, ys) = (patch.map(at => at.0).sorted(), patch.map(at => at.1).sorted())
   expect xs[xs.size - 1] - xs[0] >= 80 and ys[ys.size - 1] - ys[0] >= 80
   touch(tab, (xs[xs.size / 2], ys[ys.size / 2]))
@@ -111,26 +102,30 @@ test "on a small phone, a knot is in sight, and its patch is large enough to cha
 }
 
 // Each is whole in the window, has room for its words, and lies over no other.
-fn expect_controls_in_sight(tab: BrowserTab) {
-  sky = tab.bounding_box(css("canvas"))
-  boxes = tab.bounding_boxes(css("button, input, .age, .badge, .knot h2, hgroup p"))
-  panels = tab.bounding_boxes(css(".panel"))
-  expect (sky, (boxes + panels).filter(box => not is_inside(box, sky))) == (sky, [])
+fn expect_controls_in_sight(tab: BrowserTab, window: (Int, Int)) {
+  expect_controls_in_window(tab, window)
+  (boxes, panels) = (tab.bounding_boxes(css(controls)), tab.bounding_boxes(css(".panel")))
   for group in [boxes, panels] {
-    expect (sky, group.filter(box => group.count(other => other.overlaps(box)) > 1)) == (sky, [])
+    expect (window, group.filter(box => group.count(other => other.overlaps(box)) > 1))
+      == (window, [])
   }
 
-  expect (sky, tab.overflows_horizontally(css("button, .age, .panel"))) == (sky, false)
+  expect (window, tab.overflows_horizontally(css("button, .age, .panel"))) == (window, false)
   for box in tab.bounding_boxes(css(".panel button, .panel input")) {
     expect panels.any(panel => is_inside(box, panel))
   }
+}
+
+test "the controls fit a phone" {
+  set_time_limit(12m)
+  expect_controls_in_sight(visit(390, 800), (390, 800))
 }
 
 // The star's top tip and the notch between its feet are 148 cells apart, down the window's middle.
 fn stars_dots(tab: BrowserTab, width: Int, height: Int) -> List<(Int, Int)> {
   look(tab)
   rows = List.filled_by(height, y => y).filter(y => [-2, -1, 0, 1, 2].any(off => {
-    seen = exact_color(tab, (width / 2 + off, y))
+    seen = color(tab, (width / 2 + off, y))
     seen.g > max(seen.r + 20, 180)
   }))
 
@@ -157,7 +152,7 @@ test "on a small phone, all of a shape can be drawn along, and every tool can be
   touch(tab, dots.max_by(at => at.1) else panic("no dots"))
   expect tab.is_enabled("Undo")
 
-  expect_controls_in_sight(tab)
+  expect_controls_in_sight(tab, (width, height))
   for (tool, gravity) in [
     ("Spread", "Half"), ("Thumb", "Double"), ("Slide", "Ours"), ("Gather", "Half"),
   ] {
@@ -177,7 +172,7 @@ fn expect_controls_in_every_window(tab: BrowserTab) {
   for (width, height) in windows {
     tab.resize(width, height)
     wait(2500ms)
-    expect_controls_in_sight(tab)
+    expect_controls_in_sight(tab, (width, height))
     expect tab.is_visible("About this exhibit") and tab.is_visible("Tries")
   }
 }

@@ -7,7 +7,9 @@ import ../mist/shapes { Shape }
 import ../rules/clusters { unlit }
 import ../rules/space { cell_at }
 import ../testing/forecasts { fitted_pixel_of, foresee, pixel_of }
-import ../testing/readings { DotLook, caption, dot_look, dot_looks, exact_color, look }
+import ../testing/readings {
+  DotLook, brightness_of, caption, color, dot_look, dot_looks, look, percent_covered, row_of_sky,
+}
 import ../testing/visits {
   choose_shape, choose_try, drag, draw_along, jump_to, listed_tries, tap, try_at, visit,
 }
@@ -21,9 +23,7 @@ fn is_white(seen: TestColor) -> Bool { min(seen.r, min(seen.g, seen.b)) > 200 }
 // A line is about a pixel wide, so it may be brightest in the next pixel.
 fn has_white_at(tab: BrowserTab, place: Vec2) -> Bool {
   (x, y) = pixel_of(place, 0)
-  [(0, 0), (1, 0), (-1, 0), (0, 1), (0, -1)].any(
-    ((a, b)) => is_white(exact_color(tab, (x + a, y + b)))
-  )
+  [(0, 0), (1, 0), (-1, 0), (0, 1), (0, -1)].any(((a, b)) => is_white(color(tab, (x + a, y + b))))
 }
 
 // It runs all the way to its tail, and no farther.
@@ -133,12 +133,7 @@ fn stars_tails() -> List<Vec2> {
 
 fn percent_today(tab: BrowserTab) -> Int {
   jump_to(tab, 160)
-  caption(tab).strip_prefix("The web covers ")?.cut('%').0.to_int() else panic("no score")
-}
-
-fn row_of_sky(tab: BrowserTab) -> List<TestColor> {
-  look(tab)
-  List.filled_by(300, k => exact_color(tab, (200 + 2 * k, 300)))
+  percent_covered(tab)
 }
 
 test "gathering at the arrows' tails makes a better try, and the first can be grown again" {
@@ -178,7 +173,7 @@ test "today, the filament that a visitor grew shows along the covered dots" {
     )
   })
 
-  bare = bands.map(band => band.map(pixel => exact_color(tab, pixel)))
+  bare = bands.map(band => band.map(pixel => color(tab, pixel)))
   jump_to(tab, 0)
   choose_shape(tab, "Star")
   expect 55 <= percent_today(tab) <= 65
@@ -190,7 +185,7 @@ test "today, the filament that a visitor grew shows along the covered dots" {
   var unhidden = List<Int>()
   for k, band in bands {
     if looks[k] != :covered or looks[k + 1] != :covered { continue }
-    unhidden.push(List.filled_by(25, n => n).count(n => exact_color(tab, band[n]) == bare[k][n]))
+    unhidden.push(List.filled_by(25, n => n).count(n => color(tab, band[n]) == bare[k][n]))
   }
 
   expect unhidden.size > 40 and unhidden.sum() >= unhidden.size * 25 * 2 / 3
@@ -226,8 +221,8 @@ test "the marks stand out from a lit knot's patch, by their dark edges" {
     (x, y) = fitted_pixel_of(dot.place, 0, (1000, 700))
     expect dot_look(tab, (x, y)) == if dot.is_covered { :covered } else { :missed }
     expect List
-        .filled_by(81, n => exact_color(tab, (x + n % 9 - 4, y + n / 9 - 4)))
-        .count(seen => seen.r + seen.g + seen.b < 90)
+        .filled_by(81, n => color(tab, (x + n % 9 - 4, y + n / 9 - 4)))
+        .count(seen => brightness_of(seen) < 90)
       >= 4
   }
 }

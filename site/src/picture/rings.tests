@@ -2,7 +2,7 @@ import shading { direction, vec2 }
 import test_tabs { BrowserTab, wait }
 import ../physics/gravity { Gravity }
 import ../testing/forecasts { fitted_pixel_of, foresee, pixel_of }
-import ../testing/readings { exact_color, look }
+import ../testing/readings { color, look }
 import ../testing/visits { jump_to, visit }
 
 fn knot_at(id: Int, x: F32, y: F32) -> Knot {
@@ -29,7 +29,7 @@ fn shows_bold_ring(tab: BrowserTab, knot: Knot, pixel_at: fn(Vec2) -> (Int, Int)
   List.filled_by(12, k => direction(F32(k) * 0.52)).all(outward => {
     [-0.3, 0.0, 0.3].any(off => {
       place = knot.center + outward * (1.5 + F32(knot.size).sqrt() * 0.2 + F32(off))
-      seen = exact_color(tab, pixel_at(place))
+      seen = color(tab, pixel_at(place))
       seen.r > 170 and seen.g > 150 and seen.r > seen.b
     })
   })

@@ -3,7 +3,7 @@ import shading { vec2 }
 import test_tabs { BrowserTab, css, wait }
 import ../physics/expansion { today }
 import ../testing/forecasts { fitted_pixel_of, foresee, isena, pixel_of }
-import ../testing/readings { brightness, color, look }
+import ../testing/readings { brightness, brightness_of, census, color, look, specks_on_card }
 import ../testing/visits { drag, jump_to, tap, visit }
 
 with test_tabs
@@ -25,15 +25,15 @@ fn expect_all_of_space(tab: BrowserTab, window: (Int, Int), tick: Int) {
 
   look(tab)
   columns = [left + 3, right + 3, right - 3, left - 3].map(
-    x => List.filled_by(40, k => color(tab, x, top + (bottom - top) * (k + 1) / 41))
+    x => List.filled_by(40, k => color(tab, (x, top + (bottom - top) * (k + 1) / 41)))
   )
   rows = [top + 3, bottom + 3, bottom - 3, top - 3].map(
-    y => List.filled_by(40, k => color(tab, left + (right - left) * (k + 1) / 41, y))
+    y => List.filled_by(40, k => color(tab, (left + (right - left) * (k + 1) / 41, y)))
   )
   for pair in (columns + rows).chunks(2) {
     // A bold ring can reach past an edge, and isn't dimmed there.
     clear = List.filled_by(40, k => k).filter(k => pair[1][k].r < 240 or pair[1][k].g < 210)
-    sums = pair.map(line => clear.sum(k => line[k].r + line[k].g + line[k].b))
+    sums = pair.map(line => clear.sum(k => brightness_of(line[k])))
     expect clear.size >= 39 and sums[0] * 4 / 10 < sums[1] < sums[0] * 8 / 10
   }
 }
@@ -41,7 +41,7 @@ fn expect_all_of_space(tab: BrowserTab, window: (Int, Int), tick: Int) {
 fn expect_card_of_isena(tab: BrowserTab) {
   wait(1s)
   expect tab.texts(css(".knot h2")) == ["Isena"]
-  expect tab.texts(css(".knot p"))[0].starts_with("1,013 specks")
+  expect specks_on_card(tab) == 1013
 }
 
 test "on a large screen, all of today's space can be seen, and its largest knot touched" {
@@ -49,7 +49,7 @@ test "on a large screen, all of today's space can be seen, and its largest knot 
   window = (1920, 1080)
   tab = visit(window.0, window.1)
   jump_to(tab, today)
-  expect tab.texts(css(".census dd")) == ["131,072", "336", "84"]
+  expect census(tab) == ["131,072", "336", "84"]
   expect tab.is_enabled(see_all)
   ask_for_all(tab)
   expect_all_of_space(tab, window, today)
@@ -117,8 +117,8 @@ test "letting go of a knot returns to the opening view, or to all of space once 
   jump_to(tab, 60)
   choose_and_let_go(tab)
   look(tab)
-  (x, y) = pixel_of(knot.center, 60)
-  expect brightness(tab, x, y) > 600
+  at_knot = pixel_of(knot.center, 60)
+  expect brightness(tab, at_knot) > 600
 
   // Sliding and zooming to find a knot doesn't take the request back.
   tab.press_in(css("canvas"), "left")
@@ -126,7 +126,7 @@ test "letting go of a knot returns to the opening view, or to all of space once 
   for key in ["left", "+"] { tab.press_in(css("canvas"), key) }
   choose_and_let_go(tab)
   expect_all_of_space(tab, (1000, 700), 60)
-  expect brightness(tab, x, y) < 600
+  expect brightness(tab, at_knot) < 600
 }
 
 fn choose_and_let_go(tab: BrowserTab) {
@@ -177,10 +177,10 @@ test "from far out, a smudge on a repeat lands under the finger, and so in space
 // The mean brightness of a row of the young mist, from its 40th cell to its 120th.
 fn brightness_along(tab: BrowserTab, row: Int) -> Int {
   List
-      .filled_by(20, k => {
-        (x, y) = fitted_pixel_of(vec2(F32(40 + 4 * k), F32(row)), 0, phone)
-        brightness(tab, x, y)
-      })
+      .filled_by(
+        20,
+        k => brightness(tab, fitted_pixel_of(vec2(F32(40 + 4 * k), F32(row)), 0, phone)),
+      )
       .sum()
     / 20
 }
@@ -198,7 +198,7 @@ test "moving the view while a history is worked out changes neither it nor what 
     ask_for_all(tab)
   }
 
-  expect tab.texts(css(".census dd")) == ["131,072", "336", "84"]
+  expect census(tab) == ["131,072", "336", "84"]
   for key in ["+", "left", "k"] { tab.press_in(css("canvas"), key) }
   expect_card_of_isena(tab)
 }

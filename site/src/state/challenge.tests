@@ -3,7 +3,9 @@ import test_tabs { css, wait }
 import ../geometry/packing { unpack }
 import ../physics/expansion { today }
 import ../testing/forecasts { fitted_pixel_of, foresee, pixel_of }
-import ../testing/readings { DotLook, color, dot_look, dot_looks, exact_color, look }
+import ../testing/readings {
+  DotLook, caption, color, dot_look, dot_looks, is_in_window, look, percent_covered,
+}
 import ../testing/visits { choose_shape, draw_along, jump_to, visit }
 
 with test_tabs
@@ -12,25 +14,22 @@ test "a visitor who follows the dotted heart grows one, and is told how well" {
   set_time_limit(12m)
   tab = visit()
   tab.click("Fresh mist")
-  tab.click("Grow a shape")
-  tab.click("Heart")
+  choose_shape(tab, "Heart")
   expect tab.is_visible("Gather the mist along the dotted heart, then start the clock.")
   look(tab)
   (x, y) = pixel_of(Shape.heart.outline()[28], 0)
-  expect color(tab, x, y).g > 180 and color(tab, x + 8, y).g < 140
+  expect color(tab, (x, y)).g > 180 and color(tab, (x + 8, y)).g < 140
 
   draw_along(tab, Shape.heart.outline())
   jump_to(tab, today)
-  caption = tab.texts(css("hgroup p"))[0]
-  expect (caption.strip_prefix("The web covers ")?.cut('%').0.to_int() else 0) >= 60
+  expect percent_covered(tab) >= 60
 }
 
 test "on a phone, all of the bow's dots are in the window at any age" {
   set_time_limit(12m)
   dots = Shape.bow.outline()
   tab = visit(390, 800)
-  tab.click("Grow a shape")
-  tab.click("Bow")
+  choose_shape(tab, "Bow")
   wait(1s)
   for tick in [0, 80, today] {
     jump_to(tab, tick)
@@ -43,15 +42,14 @@ test "on a phone, all of the bow's dots are in the window at any age" {
   }
 
   verdict = "The web covers 30% of the bow, 46 of its 153 dots."
-  expect tab.texts(css("hgroup p"))[0].starts_with(verdict)
+  expect caption(tab).starts_with(verdict)
 
   // The score can still be read when a card is open.
   tab.press("k")
   wait(1s)
-  (caption, card) = (tab.bounding_box(css("hgroup p")), tab.bounding_box(css(".knot")))
-  expect tab.screen().contains(verdict) and caption.height >= 12.0
-  expect 0.0 <= caption.y and caption.y + caption.height <= card.y
-  expect 0.0 <= caption.x and caption.x + caption.width <= 390.0
+  (words, card) = (tab.bounding_box(css("hgroup p")), tab.bounding_box(css(".knot")))
+  expect tab.screen().contains(verdict) and words.height >= 12.0
+  expect is_in_window(words, (390, 800)) and words.y + words.height <= card.y
 }
 
 // The camera's claim about the dots is tried at every frame of this.
@@ -60,8 +58,7 @@ test "every shape stays in a window of any shape, before a knot is chosen and af
   tab = visit()
   for shape in Shape.all {
     tab.resize(390, 800)
-    tab.click("Grow a shape")
-    tab.click(shape.label)
+    choose_shape(tab, shape.label)
     jump_to(tab, today)
     for (width, height) in [(2000, 200), (800, 390), (700, 700), (600, 800), (200, 2000)] {
       tab.resize(width, height)
@@ -72,7 +69,7 @@ test "every shape stays in a window of any shape, before a knot is chosen and af
     wait(1s)
     tab.click("Let go")
     wait(3s)
-    expect tab.has_text(css("hgroup p"), "% of the {shape.name}, ")
+    expect caption(tab).contains("% of the {shape.name}, ")
     jump_to(tab, 0)
   }
 }
@@ -95,6 +92,6 @@ test "today, a dot is a disc if the web covers it, and a ring if it doesn't" {
     expect looks[k] == if near > 81 { :covered } else { :missed }
 
     // Its form tells without its color, since only a disc is bright in the middle.
-    expect (exact_color(tab, pixel_of(dot, today)).g > 150) == (near > 81)
+    expect (color(tab, pixel_of(dot, today)).g > 150) == (near > 81)
   }
 }

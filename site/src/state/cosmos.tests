@@ -1,7 +1,7 @@
 // The visitor doesn't wait for the worker. These tests act while it's in the middle of a job.
 import test_tabs { BrowserTab, css, wait }
 import ../testing/forecasts { foresee, pixel_of }
-import ../testing/readings { census }
+import ../testing/readings { census, specks_on_card }
 import ../testing/visits { jump_to, tap, visit }
 
 with test_tabs
@@ -12,8 +12,6 @@ fn while_the_worker_is_busy(steps: fn()) {
   steps()
   wait(1s)
 }
-
-fn size_on_card(tab: BrowserTab) -> Int? { tab.texts(css(".knot p")).first()?.cut(' ').0.to_int() }
 
 test "an answer that comes after the visitor has let go, or has chosen again, isn't shown" {
   set_time_limit(12m)
@@ -27,22 +25,22 @@ test "an answer that comes after the visitor has let go, or has chosen again, is
   // This shows that the steps below do come just before the answer.
   tab.press("k")
   wait(5ms)
-  expect size_on_card(tab) is none
+  expect specks_on_card(tab) is none
   wait(10ms)
-  expect size_on_card(tab) == largest.size
+  expect specks_on_card(tab) == largest.size
   tab.press("escape")
   wait(3s)
 
   tab.press("k")
   while_the_worker_is_busy(() => tab.press("escape"))
-  expect size_on_card(tab) is none
+  expect specks_on_card(tab) is none
 
   tab.press("k")
   while_the_worker_is_busy(() => tap(tab, pixel_of(other.center, 25)))
-  expect size_on_card(tab) == other.size
+  expect specks_on_card(tab) == other.size
 }
 
-fn knots_counted(tab: BrowserTab) -> Int? { tab.texts(css(".census dd"))[1].to_int() }
+fn knots_counted(tab: BrowserTab) -> Int? { census(tab)[1].to_int() }
 
 test "a knot that's chosen from one mist isn't traced in the next" {
   set_time_limit(12m)
@@ -65,10 +63,10 @@ test "a knot that's chosen from one mist isn't traced in the next" {
   tab.press("k")
 
   wait(2s)
-  expect knots_counted(tab) == knots.size and size_on_card(tab) is none
+  expect knots_counted(tab) == knots.size and specks_on_card(tab) is none
   tab.press("k")
   wait(1s)
-  expect size_on_card(tab) == knots.map(knot => knot.size).max()
+  expect specks_on_card(tab) == knots.map(knot => knot.size).max()
 }
 
 test "a change to the mist isn't lost if it comes while the last one is being worked out" {
@@ -87,7 +85,7 @@ test "a second press of K goes on to the second knot, though the first hasn't be
   jump_to(tab, 30)
   tab.press("k")
   while_the_worker_is_busy(() => tab.press("k"))
-  expect sizes[0] != sizes[1] and size_on_card(tab) == sizes[1]
+  expect sizes[0] != sizes[1] and specks_on_card(tab) == sizes[1]
 }
 
 test "each press of K goes one knot down the list, at any pace" {
@@ -104,7 +102,7 @@ test "each press of K goes one knot down the list, at any pace" {
     }
 
     wait(1s)
-    expect size_on_card(tab) == ranked[presses - 1].size
+    expect specks_on_card(tab) == ranked[presses - 1].size
   }
 }
 

@@ -2,14 +2,13 @@ import shading { Vec2, vec2, vec3 }
 import test_tabs { BrowserTab, TestColor, css, wait }
 import ../geometry/cells { shortest }
 import ../geometry/packing { as_drawn, unpack }
-import ../history/knots { Knot }
 import ../history/snapshot { Snapshot }
 import ../picture/highlight
 import ../rules/clusters { unlit }
 import ../rules/matter { birthplace }
 import ../rules/space { cell_at }
 import ../testing/forecasts { foresee, pixel_of }
-import ../testing/readings { census, color, look, named_gravity }
+import ../testing/readings { census, color, look, named_gravity, specks_on_card }
 import ../testing/visits { drag, jump_to, tap, visit }
 
 with test_tabs
@@ -18,7 +17,7 @@ with test_tabs
 fn color_near(tab: BrowserTab, origins: Origins, place: Vec2, tick: Int) -> TestColor {
   scale = 700 / (origins.patch.radius * 4 + 40) * (0.78 + 0.36 * F32(tick) / 160)
   pixel = vec2(500, 350) + shortest(place - origins.patch.center) * scale
-  color(tab, pixel.x.to_int_clamped(), pixel.y.to_int_clamped())
+  color(tab, (pixel.x.to_int_clamped(), pixel.y.to_int_clamped()))
 }
 
 // Whether this is the tint's color, at no less than a share of its brightness.
@@ -105,7 +104,7 @@ test "a knot can be touched in the copy of space that's past an edge" {
   jump_to(tab, 30)
   tap(tab, pixel_of(knot.center + vec2(512, 0), 30))
   wait(1s)
-  expect_card_of(tab, knot)
+  expect specks_on_card(tab) == knot.size
 }
 
 test "close up, a touch inside a knot's ring still chooses it" {
@@ -120,7 +119,7 @@ test "close up, a touch inside a knot's ring still chooses it" {
   ring = (1.5 + F32(knot.size).sqrt() * 0.2) * 17.9
   tap(tab, (500, 350 - (ring * 0.9).to_int_clamped()))
   wait(1s)
-  expect_card_of(tab, knot)
+  expect specks_on_card(tab) == knot.size
 }
 
 test "a patch that lies across an edge is drawn whole" {
@@ -162,12 +161,12 @@ test "a second knot is lit in place of the first, and stays lit when the mist is
   jump_to(tab, 30)
   tab.press("k")
   look(tab)
-  expect_card_of(tab, snapshot.knots[ranked[0]])
+  expect specks_on_card(tab) == snapshot.knots[ranked[0]].size
   tab.press("k")
   jump_to(tab, 0)
   wait(1s)
   look(tab)
-  expect_card_of(tab, second.knot)
+  expect specks_on_card(tab) == second.knot.size
   expect specks_around(second).count(speck => second.lit[speck] != unlit) > 10
   expect_lit_mist(tab, second, specks_around(second))
 
@@ -222,8 +221,4 @@ test "a change of gravity leaves the same specks lit, and takes away the card's 
   for speck in unblended {
     expect shows_tint(color_near(tab, isena, places[speck], 160), isena.lit[speck], 0.7)
   }
-}
-
-fn expect_card_of(tab: BrowserTab, knot: Knot) {
-  expect tab.texts(css(".knot p")).map(text => text.cut(' ').0.to_int()) == [knot.size]
 }

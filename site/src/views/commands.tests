@@ -1,6 +1,6 @@
 import test_tabs { css, wait }
 import ../testing/forecasts { foresee }
-import ../testing/readings { census }
+import ../testing/readings { census, specks_on_card }
 import ../testing/visits { drag, jump_to, visit }
 
 with test_tabs
@@ -14,7 +14,7 @@ test "the keys step through the knots from the largest, and run the clock" {
   for size in sizes[..2] {
     tab.press("k")
     wait(500ms)
-    expect tab.texts(css(".knot p"))[0].starts_with("{size} specks")
+    expect specks_on_card(tab) == size
   }
 
   tab.press("escape")

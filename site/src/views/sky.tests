@@ -1,14 +1,14 @@
 import random
 import test_tabs { BrowserTab, css, wait }
 import ../testing/forecasts { fitted_pixel_of, foresee, pixel_of }
-import ../testing/readings { brightness, census, look, middle_of }
+import ../testing/readings { brightness, census, look, middle_of, specks_on_card }
 import ../testing/visits { drag, jump_to, tap, visit }
 
 with test_tabs
 
 // The mean brightness along a line that runs 80 pixels to the right.
 fn line_brightness(tab: BrowserTab, x: Int, y: Int) -> Int {
-  List.filled_by(10, k => brightness(tab, x + 8 * k, y)).sum() / 10
+  List.filled_by(10, k => brightness(tab, (x + 8 * k, y))).sum() / 10
 }
 
 test "gathering brightens the mist under the pointer, spreading dims it, and both can be undone" {
@@ -61,24 +61,24 @@ test "a knot that's dragged out of one edge comes in at the opposite one, and th
   drag(tab, (x, y), (500, 350))
   for _ in 0..3 { drag(tab, (200, 400), (505, 400)) }
   look(tab)
-  expect brightness(tab, 500, 350) > 600
+  expect brightness(tab, (500, 350)) > 600
   small = bright_points_around(tab, 500, 350)
 
   // A test's wheel turns over the middle of the canvas.
   for _ in 0..4 { tab.scroll_by(css("canvas"), 0.0, -100.0) }
   look(tab)
-  expect brightness(tab, 500, 350) > 600 and bright_points_around(tab, 500, 350) > 2 * small
+  expect brightness(tab, (500, 350)) > 600 and bright_points_around(tab, 500, 350) > 2 * small
 
   tab.click("See all of space")
   wait(4s)
   look(tab)
-  (fitted_x, fitted_y) = fitted_pixel_of(largest.center, 60, (1000, 700))
-  expect brightness(tab, fitted_x, fitted_y) > 600 and tab.is_disabled("See all of space")
+  fitted = fitted_pixel_of(largest.center, 60, (1000, 700))
+  expect brightness(tab, fitted) > 600 and tab.is_disabled("See all of space")
 }
 
 fn bright_points_around(tab: BrowserTab, x: Int, y: Int) -> Int {
   List
-    .filled_by(81, k => brightness(tab, x - 16 + k % 9 * 4, y - 16 + k / 9 * 4))
+    .filled_by(81, k => brightness(tab, (x - 16 + k % 9 * 4, y - 16 + k / 9 * 4)))
     .count(seen => seen > 550)
 }
 
@@ -185,7 +185,7 @@ test "Space chooses the knot that has been slid to the middle" {
   drag(tab, pixel_of(knot.center, 30), (500, 350))
   tab.press_in(css("canvas"), "space")
   wait(1s)
-  expect tab.texts(css(".knot p")).map(text => text.cut(' ').0.to_int()) == [knot.size]
+  expect specks_on_card(tab) == knot.size
 }
 
 test "Slide only moves the view, and a right click with Gather leaves the mist alone" {
@@ -206,7 +206,7 @@ test "Slide only moves the view, and a right click with Gather leaves the mist a
 
 // The mean brightness along a line that runs 60 pixels down.
 fn column_brightness(tab: BrowserTab, x: Int, y: Int) -> Int {
-  List.filled_by(10, k => brightness(tab, x, y + 6 * k)).sum() / 10
+  List.filled_by(10, k => brightness(tab, (x, y + 6 * k))).sum() / 10
 }
 
 test "a stroke follows a pointer that's gone onto a panel, and ends when it's let go there" {

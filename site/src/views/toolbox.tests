@@ -1,13 +1,11 @@
-import test_tabs { BrowserTab, TestColor, css, wait }
-import ../testing/readings { census, chosen_gravity, exact_color, look, named_gravity }
+import test_tabs { css, wait }
+import ../testing/readings {
+  census, chosen_gravity, expect_controls_in_window, is_in_window, named_gravity, row_of_sky,
+  specks_on_card,
+}
 import ../testing/visits { jump_to, tab_to, visit }
 
 with test_tabs
-
-fn row_of_sky(tab: BrowserTab) -> List<TestColor> {
-  look(tab)
-  List.filled_by(100, k => exact_color(tab, (200 + 6 * k, 300)))
-}
 
 test "a visit begins with Ours, and another gravity changes neither the mist nor what Undo does" {
   set_time_limit(12m)
@@ -46,7 +44,7 @@ test "under Half, knots come late and stay small, after Fresh mist and Undo too"
   expect tab.texts(css(".age > *")) == ["13.8 billion years", "space stretched 50×"]
   tab.press("k")
   wait(1s)
-  expect tab.texts(css(".knot p"))[0].starts_with("293 specks")
+  expect specks_on_card(tab) == 293
 }
 
 test "on a phone, Double is chosen by keyboard, grows great knots, and is named beside a card" {
@@ -60,12 +58,12 @@ test "on a phone, Double is chosen by keyboard, grows great knots, and is named 
   expect census(tab) == ["131,072", "212", "306"]
   tab.press("k")
   wait(1s)
-  expect tab.texts(css(".knot p"))[0].starts_with("5,884 specks")
+  expect specks_on_card(tab) == 5884
 
   expect named_gravity(tab) == ["Double gravity"]
   name = tab.bounding_box(css(".timeline .badge"))
   expect name.height >= 12.0 and not tab.overflows_horizontally(css(".timeline .badge"))
-  expect 0.0 <= name.x and name.x + name.width <= 390.0 and name.y + name.height <= 800.0
+  expect is_in_window(name, (390, 800))
   expect not tab.bounding_boxes(css(".knot, .age, button, input")).any(box => box.overlaps(name))
 }
 
@@ -79,8 +77,6 @@ test "in any window the controls fit, leave the middle clear, and keep their row
     tab.click("Double")
     expect tab.bounding_box("Double").y == before.y
     expect tab.bounding_box(css(".toolbox")).y > F64(height) * 0.6
-    for box in tab.bounding_boxes(css("button, input, .badge")) {
-      expect box.x >= 0.0 and box.x + box.width <= F64(width) and box.y + box.height <= F64(height)
-    }
+    expect_controls_in_window(tab, (width, height))
   }
 }

@@ -2,7 +2,7 @@ import shading { Vec2, vec2 }
 import test_tabs { BoundingBox, becomes_true, css, role, wait }
 import ../mist/shapes { Shape }
 import ../testing/forecasts { fitted_pixel_of, isena }
-import ../testing/readings { caption, census, chosen_gravity }
+import ../testing/readings { brightness_of, caption, census, chosen_gravity, is_in_window }
 import ../testing/visits {
   choose_shape, choose_try, drag, draw_along, jump_to, listed_tries, outcome, tab_to, try_at, visit,
 }
@@ -75,7 +75,7 @@ test "a try that's brought back by keyboard grows again, and Undo returns the mi
   expect tab.value("Time") == "0" and tab.is_visible("Start the clock")
   expect caption(tab).starts_with("Try 1 missed 107 dots of the bow.")
   jump_to(tab, 160)
-  expect tab.texts(css(".census dd")) == ["131,072", "336", "84"]
+  expect census(tab) == ["131,072", "336", "84"]
   expect caption(tab).starts_with("The web covers 30% of the bow, 46 of its 153 dots.")
 
   // The mist is the same already, so this takes no step.
@@ -162,7 +162,7 @@ test "the tour hides the list, and makes no try" {
     expect not tab.is_visible("Tries")
   }
 
-  expect tab.value("Time") == "160" and tab.texts(css(".census dd"))[1] != "336"
+  expect tab.value("Time") == "160" and census(tab)[1] != "336"
   tab.press("shift")
   expect listed_tries(tab) == ["Try 1 Bow 30% Best"]
   choose_try(tab, 1)
@@ -202,9 +202,7 @@ test "the folded list hides no dot in any window, and opens within it, beside a 
     tab.resize(width, height)
     expect not tab.bounding_box("Tries").overlaps(tab.bounding_box(css(".knot")))
     tab.click("Tries")
-    list = tab.bounding_box(css(".try-list"))
-    expect list.x >= 0.0 and list.x + list.width <= F64(width)
-    expect list.y >= 0.0 and list.y + list.height <= F64(height)
+    expect is_in_window(tab.bounding_box(css(".try-list")), (width, height))
     tab.press("escape")
   }
 }
@@ -221,8 +219,7 @@ test "each try has a picture of what it grew" {
   brightnesses = [1, 2].map(row => {
     picture = css(".try-list [role=menuitem]:nth-of-type({row}) canvas")
     scale = tab.bounding_box(picture).width / 512.0
-    seen = tab.color_at(picture, F64(isena.x) * scale, F64(isena.y) * scale)
-    seen.r + seen.g + seen.b
+    brightness_of(tab.color_at(picture, F64(isena.x) * scale, F64(isena.y) * scale))
   })
 
   expect brightnesses[0] > 600 and brightnesses[1] < 300
