@@ -3,7 +3,7 @@ import shading { Vec2, direction }
 import test_tabs { BrowserTab, css, open_tab, wait }
 import ./testing/forecasts { foresee, pixel_of }
 import ./testing/readings { brightness, brightness_of, census, color, look }
-import ./testing/visits { jump_to, tap, visit }
+import ./testing/visits { click_at, jump_to, visit }
 
 with test_tabs
 
@@ -153,7 +153,7 @@ test "a thumb presses ripples around where it lands" {
   look(tab)
   before = List.filled_by(40, k => brightness(tab, (160 + 3 * k, 300)))
   tab.click("Thumb")
-  tap(tab, (220, 300))
+  click_at(tab, (220, 300))
   look(tab)
   changes = List.filled_by(40, k => brightness(tab, (160 + 3 * k, 300)) - before[k])
   for side in [changes[..14], changes[26..]] {
@@ -168,18 +168,18 @@ test "touching a knot stops the clock and tints it, and touching a void lets it 
   jump_to(tab, 24)
   tab.click("Keep going")
   wait(250ms)
-  tap(tab, pixel_of(knot.center, 25))
+  click_at(tab, pixel_of(knot.center, 25))
   wait(3s)
   look(tab)
   expect tab.value("Time") == "25" and has_mint_near_middle(tab)
 
-  tap(tab, (500, 350))
+  click_at(tab, (500, 350))
   wait(1s)
   expect tab.count(css(".knot")) == 1
 
   // There are no knots yet at the fifth tick.
   jump_to(tab, 5)
-  tap(tab, (500, 350))
+  click_at(tab, (500, 350))
   look(tab)
   expect tab.count(css(".knot")) == 0 and not has_mint_near_middle(tab)
 }

@@ -8,7 +8,7 @@ import ./picture/highlight
 import ./testing/readings {
   color, controls, expect_controls_in_window, is_inside, look, specks_on_card,
 }
-import ./testing/visits { choose_shape, jump_to, tap, touch, try_at, visit }
+import ./testing/visits { choose_shape, click_at, jump_to, tap_at, try_at, visit }
 
 with test_tabs
 
@@ -51,7 +51,7 @@ test "a knot that has drifted far from its patch stays in sight when it's touche
   tab = visit()
   tab.click("Double")
   jump_to(tab, 160)
-  tap(tab, (776, 138))
+  click_at(tab, (776, 138))
   wait(3s)
   expect tab.texts(css(".knot h2")) == ["Corare"] and specks_on_card(tab) == 215
   expect_clear(tab, lit_points(tab, 9))
@@ -97,7 +97,7 @@ test "on a small phone, a knot is in sight, and its patch is large enough to cha
   expect_controls_in_sight(tab, (width, height))
   (xs, ys) = (patch.map(at => at.0).sorted(), patch.map(at => at.1).sorted())
   expect xs[xs.size - 1] - xs[0] >= 80 and ys[ys.size - 1] - ys[0] >= 80
-  touch(tab, (xs[xs.size / 2], ys[ys.size / 2]))
+  tap_at(tab, (xs[xs.size / 2], ys[ys.size / 2]))
   expect tab.is_enabled(role(:button, "Undo"))
 }
 
@@ -149,7 +149,7 @@ test "on a small phone, all of a shape can be drawn along, and every tool can be
   expect_clear(tab, dots)
   (xs, ys) = (dots.map(at => at.0).sorted(), dots.map(at => at.1).sorted())
   expect xs[xs.size - 1] - xs[0] >= 140 and ys[ys.size - 1] - ys[0] >= 140
-  touch(tab, dots.max_by(at => at.1) else panic("no dots"))
+  tap_at(tab, dots.max_by(at => at.1) else panic("no dots"))
   expect tab.is_enabled("Undo")
 
   expect_controls_in_sight(tab, (width, height))

@@ -11,7 +11,7 @@ import ../testing/readings {
   DotLook, brightness_of, caption, color, dot_look, dot_looks, look, percent_covered, row_of_sky,
 }
 import ../testing/visits {
-  choose_shape, choose_try, drag, draw_along, jump_to, listed_tries, tap, try_at, visit,
+  choose_shape, choose_try, click_at, drag, draw_along, jump_to, listed_tries, try_at, visit,
 }
 
 with test_tabs
@@ -146,7 +146,7 @@ test "gathering at the arrows' tails makes a better try, and the first can be gr
   expect 55 <= first <= 65
 
   jump_to(tab, 0)
-  for tail in stars_tails() { tap(tab, pixel_of(tail, 0)) }
+  for tail in stars_tails() { click_at(tab, pixel_of(tail, 0)) }
   second = percent_today(tab)
   expect second >= first + 10 and row_of_sky(tab) != first_sky
   expect listed_tries(tab) == ["Try 1 Star {first}%", "Try 2 Star {second}% Best"]
@@ -210,7 +210,7 @@ test "the marks stand out from a lit knot's patch, by their dark edges" {
   tab = visit()
   choose_shape(tab, "Bow")
   jump_to(tab, 160)
-  tap(tab, pixel_of(snapshot.knots[cluster].center, 160))
+  click_at(tab, pixel_of(snapshot.knots[cluster].center, 160))
   wait(1s)
   tab.click("See all of space")
   jump_to(tab, 0)

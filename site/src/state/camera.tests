@@ -4,7 +4,7 @@ import test_tabs { BrowserTab, css, wait }
 import ../physics/expansion { today }
 import ../testing/forecasts { fitted_pixel_of, foresee, isena, pixel_of }
 import ../testing/readings { brightness, brightness_of, census, color, look, specks_on_card }
-import ../testing/visits { drag, jump_to, tap, visit }
+import ../testing/visits { click_at, drag, jump_to, visit }
 
 with test_tabs
 
@@ -53,7 +53,7 @@ test "on a large screen, all of today's space can be seen, and its largest knot 
   expect tab.is_enabled(see_all)
   ask_for_all(tab)
   expect_all_of_space(tab, window, today)
-  tap(tab, fitted_pixel_of(isena, today, window))
+  click_at(tab, fitted_pixel_of(isena, today, window))
   expect_card_of_isena(tab)
 }
 
@@ -154,7 +154,7 @@ test "from far out, a knot can be touched on the dimmed repeats above and below"
   jump_to(tab, today)
   ask_for_all(tab)
   for laps in [-1, 1] {
-    tap(tab, fitted_pixel_of(isena + vec2(0, F32(laps * 256)), today, phone))
+    click_at(tab, fitted_pixel_of(isena + vec2(0, F32(laps * 256)), today, phone))
     expect_card_of_isena(tab)
     tab.click("Let go")
     wait(4s)

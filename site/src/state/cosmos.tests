@@ -2,7 +2,7 @@
 import test_tabs { BrowserTab, css, wait }
 import ../testing/forecasts { foresee, pixel_of }
 import ../testing/readings { census, specks_on_card }
-import ../testing/visits { jump_to, tap, visit }
+import ../testing/visits { click_at, jump_to, visit }
 
 with test_tabs
 
@@ -36,7 +36,7 @@ test "an answer that comes after the visitor has let go, or has chosen again, is
   expect specks_on_card(tab) is none
 
   tab.press("k")
-  while_the_worker_is_busy(() => tap(tab, pixel_of(other.center, 25)))
+  while_the_worker_is_busy(() => click_at(tab, pixel_of(other.center, 25)))
   expect specks_on_card(tab) == other.size
 }
 

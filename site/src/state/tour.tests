@@ -1,6 +1,6 @@
 import test_tabs { BrowserTab, becomes_true, css, wait }
 import ../testing/readings { census, chosen_gravity, named_gravity }
-import ../testing/visits { drag, jump_to, outcome, tap, visit }
+import ../testing/visits { click_at, drag, jump_to, outcome, visit }
 
 with test_tabs
 
@@ -19,7 +19,7 @@ test "left alone, the page grows a web, traces a knot and starts another, until 
   expect becomes_true(40s, () => tab.is_visible("Pause"))
   expect tab.count(css(".knot")) == 0
 
-  tap(tab, (500, 350))
+  click_at(tab, (500, 350))
   expect not tab.is_visible("Touch anywhere to take over")
 }
 
@@ -78,7 +78,7 @@ test "a tour that's cut short in the middle of a drawing takes just one of Undo'
   tab = visit()
   untouched = outcome(tab)
   tab.click("Fresh mist")
-  for k in 0..48 { tap(tab, (150 + 14 * k, 200)) }
+  for k in 0..48 { click_at(tab, (150 + 14 * k, 200)) }
 
   // The tour lingers for three seconds before it draws, and a heart takes four.
   expect becomes_true(3m, () => tab.is_visible("Watch it form"))

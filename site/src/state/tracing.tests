@@ -9,7 +9,7 @@ import ../rules/matter { birthplace }
 import ../rules/space { cell_at }
 import ../testing/forecasts { foresee, pixel_of }
 import ../testing/readings { census, color, look, named_gravity, specks_on_card }
-import ../testing/visits { drag, jump_to, tap, visit }
+import ../testing/visits { click_at, drag, jump_to, visit }
 
 with test_tabs
 
@@ -42,7 +42,7 @@ test "touching a knot lights its specks and the patch that they came from, and n
   origins = history.origins(60, cluster)
   tab = visit()
   jump_to(tab, 60)
-  tap(tab, pixel_of(origins.knot.center, 60))
+  click_at(tab, pixel_of(origins.knot.center, 60))
   wait(4s)
   look(tab)
   at_knot = color_near(tab, origins, origins.knot.center, 60)
@@ -102,7 +102,7 @@ test "a knot can be touched in the copy of space that's past an edge" {
     else panic("no knot is near the left edge")
   tab = visit()
   jump_to(tab, 30)
-  tap(tab, pixel_of(knot.center + vec2(512, 0), 30))
+  click_at(tab, pixel_of(knot.center + vec2(512, 0), 30))
   wait(1s)
   expect specks_on_card(tab) == knot.size
 }
@@ -117,7 +117,7 @@ test "close up, a touch inside a knot's ring still chooses it" {
 
   // A cell is now 17.9 pixels wide.
   ring = (1.5 + F32(knot.size).sqrt() * 0.2) * 17.9
-  tap(tab, (500, 350 - (ring * 0.9).to_int_clamped()))
+  click_at(tab, (500, 350 - (ring * 0.9).to_int_clamped()))
   wait(1s)
   expect specks_on_card(tab) == knot.size
 }
@@ -140,7 +140,7 @@ test "a patch that lies across an edge is drawn whole" {
     else panic("no patch lies across the top edge")
   tab = visit()
   jump_to(tab, 60)
-  tap(tab, pixel_of(origins.knot.center, 60))
+  click_at(tab, pixel_of(origins.knot.center, 60))
   wait(4s)
   look(tab)
 

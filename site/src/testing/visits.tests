@@ -18,50 +18,37 @@ pub fn visit(width: Int = 1000, height: Int = 700, has_touch: Bool = false) -> B
 
 // Pointers and keys.
 
-pub fn drag(tab: BrowserTab, from: (Int, Int), to: (Int, Int)) {
-  tab.point_at(css("canvas"), F64(from.0), F64(from.1))
-  tab.pointer_down()
-  tab.point_at(css("canvas"), F64(to.0), F64(to.1))
-  tab.pointer_up()
-}
+pub type Pointer = mouse | finger
 
-pub fn tap(tab: BrowserTab, at: (Int, Int)) { drag(tab, at, at) }
-
-// Taps whatever is at a point of the window, with a finger.
-pub fn touch(tab: BrowserTab, at: (Int, Int)) {
-  tab.finger_down(css("body"), F64(at.0), F64(at.1))
-  tab.finger_up()
-}
-
-pub type Press = by_finger | by_mouse | by_space
-
-// Presses whatever is at a point of the window, and may drag to the left before letting go.
-pub fn press(tab: BrowserTab, how: Press, at: (Int, Int), held_for: Duration, slide: F64) {
-  (x, y) = (F64(at.0), F64(at.1))
-  match how {
-    :by_finger => {
-      tab.finger_down(css("body"), x, y)
-      wait(held_for)
-      if slide > 0.0 { tab.finger_move(css("body"), x - slide, y) }
-      tab.finger_up()
-    }
-    :by_mouse => {
-      tab.point_at(css("body"), x, y)
+// Presses whatever is at a point of the window, and lets go at another.
+pub fn drag(
+  tab: BrowserTab,
+  from: (Int, Int),
+  to: (Int, Int),
+  pointer: Pointer = :mouse,
+  held_for: Duration = 0ms,
+) {
+  window = css("body")
+  match pointer {
+    :mouse => {
+      tab.point_at(window, F64(from.0), F64(from.1))
       tab.pointer_down()
-      wait(held_for)
-      tab.point_at(css("body"), x - slide, y)
+      if held_for > 0ms { wait(held_for) }
+      tab.point_at(window, F64(to.0), F64(to.1))
       tab.pointer_up()
     }
-    :by_space => {
-      tab.focus(css("canvas"))
-      tab.key_down("space")
-      wait(held_for)
-      tab.key_repeat("space")
-      if slide > 0.0 { tab.press("left") }
-      tab.key_up("space")
+    :finger => {
+      tab.finger_down(window, F64(from.0), F64(from.1))
+      if held_for > 0ms { wait(held_for) }
+      if to != from { tab.finger_move(window, F64(to.0), F64(to.1)) }
+      tab.finger_up()
     }
   }
 }
+
+// As with a tab's own steps, a click is the mouse's and a tap is a finger's.
+pub fn click_at(tab: BrowserTab, at: (Int, Int)) { drag(tab, at, at) }
+pub fn tap_at(tab: BrowserTab, at: (Int, Int)) { drag(tab, at, at, pointer: :finger) }
 
 pub fn tab_to(tab: BrowserTab, target: Str) {
   for _ in 0..20 {

@@ -1,6 +1,6 @@
 import test_tabs { css, wait }
 import ../testing/forecasts { foresee, pixel_of }
-import ../testing/visits { jump_to, tap, visit }
+import ../testing/visits { click_at, jump_to, visit }
 
 with test_tabs
 
@@ -13,7 +13,7 @@ test "the card tells a knot's story, runs it both ways, and says when it's out o
     else panic("no knot has had two mergers")
   tab = visit()
   jump_to(tab, 60)
-  tap(tab, pixel_of(origins.knot.center, 60))
+  click_at(tab, pixel_of(origins.knot.center, 60))
   wait(1s)
   expect tab.texts(css(".knot h2")) == [name_of(origins.knot.id)]
   expect tab.texts(css(".knot p"))
@@ -31,7 +31,7 @@ test "the card tells a knot's story, runs it both ways, and says when it's out o
   expect tab.value("Time") == "60"
 
   jump_to(tab, 0)
-  tap(tab, (400, 350))
+  click_at(tab, (400, 350))
   wait(1s)
   expect tab.has_text(css(".knot p"), "before a change to the mist or to gravity")
   expect tab.count(css(".rivers")) == 0

@@ -3,7 +3,7 @@ import test_tabs { BoundingBox, BrowserTab, becomes_true, css, role, wait }
 import ../mist/shapes { Shape }
 import ../testing/readings { caption, census, middle_of, named_gravity }
 import ../testing/visits {
-  Press, choose_shape, choose_try, jump_to, listed_tries, press, tap, touch, try_at, visit,
+  Pointer, choose_shape, choose_try, click_at, drag, jump_to, listed_tries, tap_at, try_at, visit,
 }
 
 with test_tabs
@@ -27,16 +27,16 @@ test "a double tap on a try grows its own universe again, and a later tap smudge
   jump_to(tab, 160)
   tab.tap("Tries")
   at = middle_of(tab.bounding_box(role(:menuitem)))
-  touch(tab, at)
+  tap_at(tab, at)
   wait(170ms)
-  touch(tab, at)
+  tap_at(tab, at)
   expect tab.is_disabled(role(:button, "Undo"))
   jump_to(tab, 160)
   expect census(tab) == ["131,072", "336", "84"] and listed_tries(tab) == ["Try 1 Star 27% Best"]
 
   choose_try(tab, 1)
   wait(1s)
-  touch(tab, (195, 400))
+  tap_at(tab, (195, 400))
   expect tab.is_enabled(role(:button, "Undo"))
 }
 
@@ -50,19 +50,20 @@ test "a quick second press on any try or shape does nothing, whatever lay under 
   for shape in Shape.all { try_at(tab, shape.label) }
   for (menu, count) in [("Tries", 4), ("Grow a shape", 5)] {
     for row in 0..count {
-      for how in [Press.by_finger, :by_mouse] {
+      for pointer in Pointer.all {
         tab.click(menu)
         wait(500ms)
         item = tab.bounding_boxes(css(items))[row]
         (x, y) = (item.x.to_int_clamped() + 40, middle_of(item).1)
-        press(tab, how, (x, y), 0ms, 0.0)
+        drag(tab, (x, y), (x, y), pointer: pointer)
         chosen = tab.screen()
         expect tab.count(css(items)) == 0
 
         (delay, miss, held_for, slide) =
-          [(0ms, 0, 0ms, 0.0), (450ms, 16, 750ms, 0.0), (170ms, -16, 0ms, 30.0)][row % 3]
+          [(0ms, 0, 0ms, 0), (450ms, 16, 750ms, 0), (170ms, -16, 0ms, 30)][row % 3]
         wait(delay)
-        press(tab, how, (x + miss, y + miss), held_for, slide)
+        from = (x + miss, y + miss)
+        drag(tab, from, (from.0 - slide, from.1), pointer: pointer, held_for: held_for)
         wait(750ms)
         expect tab.screen() == chosen and tab.is_disabled(role(:button, "Undo"))
       }
@@ -70,12 +71,12 @@ test "a quick second press on any try or shape does nothing, whatever lay under 
   }
 }
 
-fn smudges_after_choosing(tab: BrowserTab, how: Press, delay: Duration, miss: Int) -> Bool {
+fn smudges_after_choosing(tab: BrowserTab, pointer: Pointer, delay: Duration, miss: Int) -> Bool {
   tab.click("Grow a shape")
   (x, y) = middle_of(tab.bounding_box("Heart"))
-  press(tab, how, (x, y), 0ms, 0.0)
+  drag(tab, (x, y), (x, y), pointer: pointer)
   wait(delay)
-  press(tab, how, (x, y - miss), 0ms, 0.0)
+  drag(tab, (x, y - miss), (x, y - miss), pointer: pointer)
   is_smudged = tab.is_enabled("Undo")
   tab.press("ctrl+z")
   wait(750ms)
@@ -85,10 +86,10 @@ fn smudges_after_choosing(tab: BrowserTab, how: Press, delay: Duration, miss: In
 test "a second press acts as usual if it's over half a second later, or over a fingertip away" {
   set_time_limit(12m)
   tab = visit(has_touch: true)
-  for how in [Press.by_finger, :by_mouse] {
-    expect smudges_after_choosing(tab, how, 520ms, 0)
-    expect smudges_after_choosing(tab, how, 100ms, 26)
-    expect not smudges_after_choosing(tab, how, 480ms, 22)
+  for pointer in Pointer.all {
+    expect smudges_after_choosing(tab, pointer, 520ms, 0)
+    expect smudges_after_choosing(tab, pointer, 100ms, 26)
+    expect not smudges_after_choosing(tab, pointer, 480ms, 22)
   }
 }
 
@@ -100,7 +101,7 @@ test "a click that takes over from the tour's drawing leaves the visitor's mist 
   tab.click("Double")
   expect becomes_true(4m, () => named_gravity(tab) == [])
   wait(5s)
-  tap(tab, (850, 300))
+  click_at(tab, (850, 300))
   tab.click("Undo")
   expect tab.is_disabled("Undo")
   jump_to(tab, 160)
@@ -132,7 +133,7 @@ test "taking over when the tour has traced a knot back changes nothing, and the 
   expect not tab.is_visible("Touch anywhere to take over") and tab.is_disabled("Undo")
   expect tab.texts(css(".toolbox [aria-pressed=true]")) == ["Gather", "Ours"]
   expect tab.texts(css(".knot h2")) == ["Isena"] and tab.is_visible(css(".rivers"))
-  touch(tab, (195, 450))
+  tap_at(tab, (195, 450))
   expect tab.is_enabled("Undo")
 }
 
@@ -153,17 +154,32 @@ test "no way of taking over, on the sky or where a control will appear, does any
   try_at(tab, "Bow")
   tab.click(tool)
   places = tab.bounding_boxes(css("canvas, .toolbox button, .tries")).map(middle_of)
-  for how in Press.all {
-    for k, at in if how == :by_space { places[..1] } else { places } {
-      for (held_for, slide) in [(0ms, 0.0), (750ms, F64((k + 1) % 2 * 40))] {
+  for pointer in Pointer.all {
+    for k, at in places {
+      for (held_for, slide) in [(0ms, 0), (750ms, (k + 1) % 2 * 40)] {
         hold_tour_at_start(tab)
-        press(tab, how, at, held_for, slide)
-        expect tab.texts(css(".toolbox [aria-pressed=true]")) == [tool, "Ours"]
-        expect tab.is_disabled("Undo") and tab.count(css("[role=menu]")) == 0
-        expect caption(tab).starts_with("The young universe")
+        drag(tab, at, (at.0 - slide, at.1), pointer: pointer, held_for: held_for)
+        expect_just_a_takeover(tab, tool)
       }
     }
   }
+
+  for (held_for, slides) in [(0ms, false), (750ms, true)] {
+    hold_tour_at_start(tab)
+    tab.focus(css("canvas"))
+    tab.key_down("space")
+    wait(held_for)
+    tab.key_repeat("space")
+    if slides { tab.press("left") }
+    tab.key_up("space")
+    expect_just_a_takeover(tab, tool)
+  }
+}
+
+fn expect_just_a_takeover(tab: BrowserTab, tool: Str) {
+  expect tab.texts(css(".toolbox [aria-pressed=true]")) == [tool, "Ours"]
+  expect tab.is_disabled("Undo") and tab.count(css("[role=menu]")) == 0
+  expect caption(tab).starts_with("The young universe")
 }
 
 // A control that moved would be gone from under the finger by the time that it was lifted.

@@ -2,7 +2,7 @@ import random
 import test_tabs { BrowserTab, css, wait }
 import ../testing/forecasts { fitted_pixel_of, foresee, pixel_of }
 import ../testing/readings { brightness, census, look, middle_of, specks_on_card }
-import ../testing/visits { drag, jump_to, tap, visit }
+import ../testing/visits { click_at, drag, jump_to, visit }
 
 with test_tabs
 
@@ -147,7 +147,7 @@ test "with each tool, Space does what a tap in the middle of the window does" {
   tab.click("Fresh mist")
   for tool in ["Gather", "Spread", "Thumb"] {
     tab.click(tool)
-    tap(tab, (500, 350))
+    click_at(tab, (500, 350))
     look(tab)
     tapped = line_brightness(tab, 460, 350)
     tab.click("Undo")
@@ -193,7 +193,7 @@ test "Slide only moves the view, and a right click with Gather leaves the mist a
   tab = visit()
   tab.click("Slide")
   drag(tab, (300, 300), (600, 350))
-  tap(tab, (500, 350))
+  click_at(tab, (500, 350))
   tab.press_in(css("canvas"), "space")
   expect tab.is_enabled("See all of space") and tab.is_disabled("Undo")
 
