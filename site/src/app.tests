@@ -7,6 +7,25 @@ import ./testing/visits { click_at, jump_to, visit }
 
 with test_tabs
 
+test "the first visit in README.md runs as shown" {
+  set_time_limit(12m)
+  tab = visit()
+  tab.click("Start the clock")
+  wait(41s)
+  expect tab.texts(css(".age b")) == ["13.8 billion years"]
+  expect census(tab) == ["131,072", "336", "84"]
+
+  tab.press("k")
+  wait(1s)
+  expect tab.texts(css(".knot h2")) == ["Isena"]
+  expect tab.has_text(css(".knot p"), "1,013 specks at 13.8 billion years.")
+
+  tab.click("Trace it back")
+  wait(11s)
+  look(tab)
+  expect tab.value("Time") == "0" and has_mint_near_middle(tab)
+}
+
 test "an even mist grows into dark voids, blue strands and golden knots" {
   set_time_limit(12m)
   tab = visit()
