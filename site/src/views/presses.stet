@@ -23,10 +23,6 @@ var scope = Scope.anything
 var last_pick: PointerEvent? = none
 
 pub fn pointer_down(event: PointerEvent) {
-  claim if old tour.is_on {
-    easel.mist == old easel.mist and easel.revision == old easel.revision
-  }
-
   target = target_of(event.handle)
   if repeats_pick(event) {
     @scope = :nothing
